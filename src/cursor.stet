@@ -1,0 +1,96 @@
+// The cursor that a recognizer reads one token with.
+
+must only panic explicitly
+
+// A place in the source, which only moves forward, and only by whole characters. The methods that
+// begin with "eat" consume text, and leave the cursor where it was if they don't match.
+//
+// A cursor is a small value, so to backtrack, keep a copy of it and assign that back.
+pub type Cursor {
+  // The whole input, including what came before this token.
+  pub readonly source: Str,
+  // The byte offset at which this token starts.
+  pub readonly start: Size,
+  // The byte offset of the next character.
+  pub readonly offset: Size,
+}
+  claim @start <= @offset and @source.is_boundary(@start) and @source.is_boundary(@offset)
+
+internal fn Cursor.new(source: Str, start: Size) -> Cursor {
+  require source.is_boundary(start)
+
+  Cursor { source, start, offset: start }
+}
+
+pub fn Cursor.is_at_end(self) -> Bool { @offset == @source.size }
+
+// Returns true at the start of the source, and just after a line feed.
+pub fn Cursor.is_at_line_start(self) -> Bool { @offset == 0 or @source[@offset - 1] == '\n' }
+
+// Returns what has been consumed of this token.
+pub fn Cursor.lexeme(self) -> Str { @source[@start..@offset] }
+
+// Returns all that hasn't been consumed.
+pub fn Cursor.rest(self) -> Str { @source[@offset..] }
+
+// Returns the next character, or the one that's `ahead` characters after it.
+pub fn Cursor.peek(self, ahead: Size = 0) -> Char? {
+  var rest = @rest()
+  for _ in 0..ahead { _ = try rest.next_char() }
+  rest.next_char()
+}
+
+// Returns true if `text` comes next.
+pub fn Cursor.is_at(self, text: Str) -> Bool { @rest().starts_with(text) }
+
+// Consumes any one character. Returns none at the end.
+pub fn Cursor.eat_char(edit self) -> Char? { @eat_if(_ => true) }
+
+// Consumes one character, if it passes the test.
+pub fn Cursor.eat_if(edit self, accepts: fn(Char) -> Bool) -> Char? {
+  var rest = @rest()
+  char = try rest.next_char()
+  if not accepts(char) { return none }
+  @offset = @source.size - rest.size
+  char
+}
+
+// Consumes `text`, if it comes next.
+pub fn Cursor.eat(edit self, text: Str) -> Bool {
+  rest = @rest().strip_prefix(text) else return false
+  @offset = @source.size - rest.size
+  true
+}
+
+// Consumes characters for as long as they pass the test, and returns them.
+pub fn Cursor.eat_while(edit self, accepts: fn(Char) -> Bool) -> Str {
+  var rest = @rest(), end = @offset
+  while rest.next_char() is some(char) and accepts(char) { end = @source.size - rest.size }
+  @eat_to(end)
+}
+
+// Consumes a run of ASCII characters, and returns it. This is faster than eat_while.
+pub fn Cursor.eat_run(edit self, set: AsciiSet) -> Str { @eat_to(@source.skip(@offset, set)) }
+
+// Consumes and returns all that comes before `stop`, or all the rest if there's no `stop`.
+pub fn Cursor.eat_until(edit self, stop: Str) -> Str {
+  from self
+
+  (before, _) = @rest().cut_text(stop)
+  @eat_to(@offset + before.size)
+}
+
+// Consumes `size` bytes, for a token that other code has measured in rest(). Returns none if that
+// would pass the end or split a character.
+pub fn Cursor.eat_bytes(edit self, size: Size) -> Str? {
+  if not @source.is_boundary(@offset + size) { return none }
+  @eat_to(@offset + size)
+}
+
+fn Cursor.eat_to(edit self, end: Int) -> Str {
+  require @offset <= end, @source.is_boundary(end)
+
+  text = @source[@offset..end]
+  @offset = end
+  text
+}

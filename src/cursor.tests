@@ -1,0 +1,66 @@
+fn cursor_on(source: Str, start: Size = 0) -> Cursor { Cursor.new(source, start) }
+
+test "lookahead counts characters, and not bytes" {
+  cursor = cursor_on("é♞😀x")
+  expect cursor.peek() == 'é' and cursor.peek(1) == '♞' and cursor.peek(3) == 'x'
+  expect cursor.peek(4) is none and cursor.peek(1 << 50) is none
+  expect cursor.is_at("é♞") and not cursor.is_at("♞")
+}
+
+test "peek sees the characters that eat_char then consumes" (source: Text) {
+  first = cursor_on(source)
+  var cursor = cursor_on(source)
+  for ahead, char in source.char_list() {
+    expect not cursor.is_at_end()
+    expect first.peek(ahead) == char and cursor.eat_char() == char
+  }
+
+  expect cursor.is_at_end() and cursor.eat_char() is none and cursor.lexeme() == source
+}
+
+test "a helper that doesn't match consumes nothing" {
+  var cursor = cursor_on("élan")
+  expect not cursor.eat("élans") and not cursor.eat("e")
+  expect cursor.eat_if(char => char.is_digit()) is none
+  expect cursor.eat_while(char => char.is_digit()) == ""
+  expect cursor.eat_run(ascii_set("elan")) == ""
+  expect cursor.eat_until("é") == ""
+  expect cursor.eat_bytes(1) is none and cursor.eat_bytes(6) is none
+  expect cursor.offset == 0
+}
+
+test "each helper returns what it consumed" {
+  var cursor = cursor_on("x = 12€€ /* a*b */!", 4)
+  expect cursor.eat_run(ascii_set("0123456789")) == "12"
+  expect cursor.eat_while(char => char == '€') == "€€"
+  expect cursor.eat_if(char => char.is_space()) == ' '
+  expect cursor.eat("/*")
+  expect cursor.eat_until("*/") == " a*b "
+  expect cursor.eat_bytes(2) == "*/"
+  expect cursor.lexeme() == "12€€ /* a*b */" and cursor.rest() == "!"
+}
+
+test "eat_until takes the rest if its stop never comes" {
+  var cursor = cursor_on("a*é")
+  expect cursor.eat_until("*/") == "a*é" and cursor.is_at_end()
+}
+
+test "an empty text comes next everywhere" {
+  var cursor = cursor_on(each("", "ab"))
+  expect cursor.is_at("") and cursor.eat("") and cursor.eat_until("") == ""
+  expect cursor.offset == 0
+}
+
+test "a line starts the source, and follows each line feed" {
+  starts = [0, 1, 2, 3, 4].filter(at => cursor_on("a\r\nb", at).is_at_line_start())
+  expect starts == [0, 3]
+}
+
+test "assigning a copy back undoes what was consumed" {
+  var cursor = cursor_on("1..2")
+  _ = cursor.eat_char()
+  saved = cursor
+  expect cursor.eat(".")
+  cursor = saved
+  expect cursor.lexeme() == "1"
+}
