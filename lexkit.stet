@@ -3,5 +3,8 @@
 pub module
 
 import ./src/cursor
+import ./src/span
 
-pub type Cursor = cursor.Cursor
+pub type Cursor<Mode: Owned> = cursor.Cursor<Mode>
+pub type OpenMode<Mode: Owned> = cursor.OpenMode<Mode>
+pub type Span = span.Span

@@ -2,24 +2,41 @@
 
 must only panic explicitly
 
+import ./span { Span }
+
+// A mode that has been pushed and not yet popped, with the span of the token that pushed it.
+pub data OpenMode<Mode: Owned> { mode: Mode, opened_by: Span }
+
 // A place in the source, which only moves forward, and only by whole characters. The methods that
 // begin with "eat" consume text, and leave the cursor where it was if they don't match.
 //
-// A cursor is a small value, so to backtrack, keep a copy of it and assign that back.
-pub type Cursor {
+// A cursor is a small value, so to backtrack, keep a copy of it and assign that back. That undoes
+// changes of mode too.
+pub type Cursor<Mode: Owned> {
   // The whole input, including what came before this token.
   pub readonly source: Str,
   // The byte offset at which this token starts.
   pub readonly start: Size,
   // The byte offset of the next character.
   pub readonly offset: Size,
+
+  // The stack of modes is `base`, then `kept`, then `pushed`. The first two are borrowed from the
+  // scanner, so that making, copying or abandoning a cursor costs the same at any depth.
+  base: read Mode,
+  internal readonly kept: [OpenMode<Mode>],
+  internal readonly pushed: List<Mode>,
 }
   claim @start <= @offset and @source.is_boundary(@start) and @source.is_boundary(@offset)
 
-internal fn Cursor.new(source: Str, start: Size) -> Cursor {
+internal fn Cursor.new(
+  source: Str,
+  start: Size,
+  base: Mode,
+  open: [OpenMode<Mode>],
+) -> Cursor<Mode> {
   require source.is_boundary(start)
 
-  Cursor { source, start, offset: start }
+  Cursor { source, start, offset: start, base, kept: open, pushed: [] }
 }
 
 pub fn Cursor.is_at_end(self) -> Bool { @offset == @source.size }
@@ -93,4 +110,25 @@ fn Cursor.eat_to(edit self, end: Int) -> Str {
   text = @source[@offset..end]
   @offset = end
   text
+}
+
+// Returns the innermost mode that's open, or the base mode if none is.
+pub fn Cursor.mode(self) -> read Mode {
+  if not @pushed.is_empty() { return @pushed[@pushed.size - 1] }
+  if not @kept.is_empty() { return @kept[@kept.size - 1].mode }
+  @base
+}
+
+// Returns how many modes are open. The base mode doesn't count.
+pub fn Cursor.depth(self) -> Int { @kept.size + @pushed.size }
+
+// Opens a mode inside the current one.
+pub fn Cursor.push_mode(edit self, take mode: Mode) { @pushed.push(mode) }
+
+// Closes the innermost mode. Returns false if none is open, since the base mode can't be closed.
+pub fn Cursor.pop_mode(edit self) -> Bool {
+  if @pushed.pop() is not none { return true }
+  if @kept.is_empty() { return false }
+  @kept = @kept[..@kept.size - 1]
+  true
 }

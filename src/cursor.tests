@@ -1,4 +1,4 @@
-fn cursor_on(source: Str, start: Size = 0) -> Cursor { Cursor.new(source, start) }
+fn cursor_on(source: Str, start: Size = 0) -> Cursor<Int> { Cursor.new(source, start, 0, []) }
 
 test "lookahead counts characters, and not bytes" {
   cursor = cursor_on("é♞😀x")
@@ -56,11 +56,31 @@ test "a line starts the source, and follows each line feed" {
   expect starts == [0, 3]
 }
 
-test "assigning a copy back undoes what was consumed" {
+test "assigning a copy back undoes what was consumed and pushed" {
   var cursor = cursor_on("1..2")
   _ = cursor.eat_char()
   saved = cursor
   expect cursor.eat(".")
+  cursor.push_mode(7)
   cursor = saved
-  expect cursor.lexeme() == "1"
+  expect cursor.lexeme() == "1" and cursor.mode() == 0 and cursor.depth() == 0
+}
+
+type ModeStep = push(Text) | pop
+
+test "the modes behave like a plain stack" (earlier: List<Text>, steps: List<ModeStep>) {
+  base: Text = "base"
+  open = earlier.map(mode => OpenMode { mode, opened_by: Span { start: 0, end: 1 } })
+  var cursor = Cursor.new("ab", 1, base, open), model = earlier
+  for step in steps {
+    match step {
+      :push(mode) => {
+        cursor.push_mode(mode)
+        model.push(mode)
+      }
+      :pop => expect cursor.pop_mode() == (model.pop() is not none)
+    }
+
+    expect cursor.mode() == (model.last() else base) and cursor.depth() == model.size
+  }
 }
