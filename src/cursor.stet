@@ -24,7 +24,7 @@ pub type Cursor<Mode: Owned> {
   // scanner, so that making, copying or abandoning a cursor costs the same at any depth.
   base: read Mode,
   internal readonly kept: [OpenMode<Mode>],
-  internal readonly pushed: List<Mode>,
+  internal pushed: List<Mode>,
 }
   claim @start <= @offset and @source.is_boundary(@start) and @source.is_boundary(@offset)
 

@@ -1,0 +1,90 @@
+// Runs a recognizer over a source, one token at a time.
+
+must only panic explicitly
+
+import ./cursor { Cursor, OpenMode }
+import ./span { Span }
+import ./token { Outcome, Token }
+
+// A place between two tokens. A copy is independent, so it can look any number of tokens ahead.
+pub type Scanner<Mode: Owned> {
+  pub readonly source: Str,
+  // The byte offset at which the next token starts.
+  pub readonly offset: Size,
+  // The mode that applies while no other is open.
+  pub readonly base_mode: Mode,
+  // The modes that are open, outermost first. At the end, these are the ones that never closed.
+  pub readonly open_modes: List<OpenMode<Mode>>,
+}
+  claim @source.is_boundary(@offset)
+
+// All that one call of a recognizer decided. Nothing has changed until `next` applies it.
+type Step<Mode: Owned, Kind: Owned, Problem> {
+  outcome: Outcome<Kind, Problem>,
+  end: Size,
+  // How many of the open modes stay open, and the modes to open inside those.
+  kept: Size,
+  pushed: List<Mode> = [],
+}
+
+pub fn Scanner.new(source: Str, take base_mode: Mode) -> Scanner<Mode> {
+  Scanner { source, offset: 0, base_mode, open_modes: [] }
+}
+
+pub fn Scanner.is_at_end(self) -> Bool { @offset == @source.size }
+
+// Calls `recognize` once and returns the token, or returns none at the end without calling it.
+//
+// If it fails or consumes nothing, the token is an error, and the modes stay as they were. An error
+// covers what was consumed, or one character if nothing was.
+pub fn Scanner.next<Mode: Owned, Kind: Owned, Problem>(
+  edit self,
+  recognize: fn(edit Cursor<Mode>) -> Kind fails Problem,
+) -> Token<Kind, Problem>? {
+  if @is_at_end() { return none }
+  Step { outcome, end, kept, pushed } = take @plan(recognize)
+  span = Span { start: @offset, end }
+  @open_modes.truncate(kept)
+  for mode in take pushed { @open_modes.push(OpenMode { mode, opened_by: span }) }
+  @offset = end
+  Token { outcome, text: @source[span.start..end], span }
+}
+
+// Returns the token that `next` would. It isn't cached, so `next` calls its recognizer again.
+pub fn Scanner.peek<Mode: Owned, Kind: Owned, Problem>(
+  self,
+  recognize: fn(edit Cursor<Mode>) -> Kind fails Problem,
+) -> Token<Kind, Problem>? {
+  if @is_at_end() { return none }
+  Step { outcome, end, .. } = take @plan(recognize)
+  Token { outcome, text: @source[@offset..end], span: Span { start: @offset, end } }
+}
+
+fn Scanner.plan<Mode: Owned, Kind: Owned, Problem>(
+  self,
+  recognize: fn(edit Cursor<Mode>) -> Kind fails Problem,
+) -> Step<Mode, Kind, Problem> {
+  require not @is_at_end()
+
+  var cursor = Cursor.new(@source, @offset, @base_mode, @open_modes)
+  outcome = Outcome<Kind, Problem>.ok(recognize(edit cursor)) catch problem { :failed(problem) }
+
+  // A recognizer can assign to its cursor, so this doesn't assume that it's still on this source.
+  has_advanced = cursor.offset > @offset and @source.is_boundary(cursor.offset)
+  if not has_advanced {
+    error = if outcome is :ok(_) { :stalled } else { outcome }
+    return Step { outcome: error, end: @end_of_char(), kept: @open_modes.size }
+  }
+
+  if outcome is not :ok(_) {
+    return Step { outcome, end: cursor.offset, kept: @open_modes.size }
+  }
+
+  Step { outcome, end: cursor.offset, kept: cursor.kept.size, pushed: take cursor.pushed }
+}
+
+fn Scanner.end_of_char(self) -> Size {
+  var rest = @source[@offset..]
+  _ = rest.next_char()
+  @source.size - rest.size
+}
