@@ -1,6 +1,9 @@
-// A toolkit for hand-written lexers.
+// A toolkit for hand-written lexers. You write a recognizer, which reads one token from a Cursor
+// and returns its kind, and `scan` or a Scanner calls it until the source is used up.
 
 pub module
+
+must only panic explicitly
 
 import ./src/cursor
 import ./src/scanner
@@ -10,6 +13,32 @@ import ./src/token
 pub type Cursor<Mode: Owned> = cursor.Cursor<Mode>
 pub type OpenMode<Mode: Owned> = cursor.OpenMode<Mode>
 pub type Span = span.Span
-pub type Outcome<Kind: Owned, Problem> = token.Outcome<Kind, Problem>
-pub type Token<Kind: Owned, Problem> = token.Token<Kind, Problem>
+pub type Outcome<Kind: Owned, Problem: Owned> = token.Outcome<Kind, Problem>
+pub type Token<Kind: Owned, Problem: Owned> = token.Token<Kind, Problem>
 pub type Scanner<Mode: Owned> = scanner.Scanner<Mode>
+
+// A whole source, scanned.
+pub data Scan<Mode: Owned, Kind: Owned, Problem: Owned> {
+  tokens: List<Token<Kind, Problem>>,
+  // The modes that were still open at the end, outermost first.
+  unclosed: List<OpenMode<Mode>>,
+}
+
+// Returns true if no token is an error and no mode was left open.
+pub fn Scan.is_clean(self) -> Bool {
+  @unclosed.is_empty() and not @tokens.any(token => token.is_error())
+}
+
+// Splits all of `source` into tokens. It never fails, since a failure of `recognize` becomes an
+// error token, as Scanner.next describes. If your lexer has no modes, pass `()` for `base_mode`.
+pub fn scan<Mode: Owned + Copy, Kind: Owned, Problem: Owned>(
+  source: Str,
+  take base_mode: Mode,
+  recognize: fn(edit Cursor<Mode>) -> Kind fails Problem,
+) -> Scan<Mode, Kind, Problem> {
+  from source
+
+  var scanner = Scanner.new(source, base_mode), tokens = List<Token<Kind, Problem>>()
+  while scanner.next(recognize) is some(token) { tokens.push(token) }
+  Scan { tokens, unclosed: scanner.open_modes }
+}

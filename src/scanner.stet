@@ -19,7 +19,7 @@ pub type Scanner<Mode: Owned> {
   claim @source.is_boundary(@offset)
 
 // All that one call of a recognizer decided. Nothing has changed until `next` applies it.
-type Step<Mode: Owned, Kind: Owned, Problem> {
+type Step<Mode: Owned, Kind: Owned, Problem: Owned> {
   outcome: Outcome<Kind, Problem>,
   end: Size,
   // How many of the open modes stay open, and the modes to open inside those.
@@ -37,10 +37,12 @@ pub fn Scanner.is_at_end(self) -> Bool { @offset == @source.size }
 //
 // If it fails or consumes nothing, the token is an error, and the modes stay as they were. An error
 // covers what was consumed, or one character if nothing was.
-pub fn Scanner.next<Mode: Owned, Kind: Owned, Problem>(
+pub fn Scanner.next<Mode: Owned, Kind: Owned, Problem: Owned>(
   edit self,
   recognize: fn(edit Cursor<Mode>) -> Kind fails Problem,
 ) -> Token<Kind, Problem>? {
+  from self
+
   if @is_at_end() { return none }
   Step { outcome, end, kept, pushed } = take @plan(recognize)
   span = Span { start: @offset, end }
@@ -51,16 +53,18 @@ pub fn Scanner.next<Mode: Owned, Kind: Owned, Problem>(
 }
 
 // Returns the token that `next` would. It isn't cached, so `next` calls its recognizer again.
-pub fn Scanner.peek<Mode: Owned, Kind: Owned, Problem>(
+pub fn Scanner.peek<Mode: Owned, Kind: Owned, Problem: Owned>(
   self,
   recognize: fn(edit Cursor<Mode>) -> Kind fails Problem,
 ) -> Token<Kind, Problem>? {
+  from self
+
   if @is_at_end() { return none }
   Step { outcome, end, .. } = take @plan(recognize)
   Token { outcome, text: @source[@offset..end], span: Span { start: @offset, end } }
 }
 
-fn Scanner.plan<Mode: Owned, Kind: Owned, Problem>(
+fn Scanner.plan<Mode: Owned, Kind: Owned, Problem: Owned>(
   self,
   recognize: fn(edit Cursor<Mode>) -> Kind fails Problem,
 ) -> Step<Mode, Kind, Problem> {

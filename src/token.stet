@@ -5,13 +5,17 @@ must only panic explicitly
 import ./span { Span }
 
 // What the recognizer made of a piece of the source. A token is an error unless it's `ok`.
-pub type Outcome<Kind: Owned, Problem> =
+pub type Outcome<Kind: Owned, Problem: Owned> =
   | ok(Kind)         // It consumed the token's text, and returned this kind.
   | failed(Problem)  // It failed with this problem.
   | stalled          // It returned a kind, but consumed nothing.
 
 // A piece of the source that's never empty. `text` borrows the source.
-pub data Token<Kind: Owned, Problem> { outcome: Outcome<Kind, Problem>, text: Str, span: Span }
+pub data Token<Kind: Owned, Problem: Owned> {
+  outcome: Outcome<Kind, Problem>,
+  text: Str,
+  span: Span,
+}
 
 pub fn Token.is_error(self) -> Bool { @outcome is not :ok(_) }
 

@@ -1,0 +1,42 @@
+type Problem = unknown
+
+fn nested(edit cursor: Cursor<Char>) -> Char fails Problem {
+  char = cursor.eat_char() else fail :unknown
+  match char {
+    '(' | '[' => cursor.push_mode(char)
+    ')' | ']' => if not cursor.pop_mode() { fail :unknown }
+    else => fail :unknown
+  }
+
+  char
+}
+
+test "an empty source has no tokens" {
+  result = scan("", '.', nested)
+  expect result.tokens.is_empty() and result.is_clean()
+}
+
+test "modes that never close are reported, with the tokens that opened them" {
+  result = scan("(()[[]", '.', nested)
+  expect result.unclosed == [
+    OpenMode { mode: '(', opened_by: Span { start: 0, end: 1 } },
+    OpenMode { mode: '[', opened_by: Span { start: 3, end: 4 } },
+  ]
+}
+
+test "a scan is clean only without errors and open modes" {
+  expect scan("([])", '.', nested).is_clean()
+  expect not scan(each("(", ")", "(?)"), '.', nested).is_clean()
+}
+
+test "neighbouring errors stay apart" {
+  result = scan("?é)", '.', nested)
+  expect result.tokens.map(token => token.text) == ["?", "é", ")"]
+  expect result.tokens.all(token => token.is_error())
+}
+
+test "a lexer needs no modes, and no failures if it names a type for them" {
+  result =
+    scan<(), Bool, Problem>("12a", (), (edit cursor) => cursor.eat_run(ascii_set("12")) != "")
+  expect result.tokens.map(token => token.outcome) == [:ok(true), :stalled]
+}
