@@ -6,6 +6,7 @@ pub module
 must only panic explicitly
 
 import ./src/cursor
+import ./src/operators
 import ./src/scanner
 import ./src/span
 import ./src/token
@@ -16,6 +17,9 @@ pub type Span = span.Span
 pub type Outcome<Kind: Owned, Problem: Owned> = token.Outcome<Kind, Problem>
 pub type Token<Kind: Owned, Problem: Owned> = token.Token<Kind, Problem>
 pub type Scanner<Mode: Owned> = scanner.Scanner<Mode>
+pub type Operators<Kind: Owned> = operators.Operators<Kind>
+pub type Operator<Kind: Owned> = operators.Operator<Kind>
+pub type OperatorError = operators.OperatorError
 
 // A whole source, scanned.
 pub data Scan<Mode: Owned, Kind: Owned, Problem: Owned> {

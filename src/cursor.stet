@@ -2,6 +2,7 @@
 
 must only panic explicitly
 
+import ./operators { Operators }
 import ./span { Span }
 
 // A mode that has been pushed and not yet popped, with the span of the token that pushed it.
@@ -102,6 +103,16 @@ pub fn Cursor.eat_until(edit self, stop: Str) -> Str {
 pub fn Cursor.eat_bytes(edit self, size: Size) -> Str? {
   if not @source.is_boundary(@offset + size) { return none }
   @eat_to(@offset + size)
+}
+
+// Consumes the longest operator that comes next, and returns its kind.
+pub fn Cursor.eat_operator<Mode: Owned, Kind: Owned + Copy>(
+  edit self,
+  operators: Operators<Kind>,
+) -> Kind? {
+  operator = try operators.longest_match(@rest())
+  _ = @eat_to(@offset + operator.spelling.size)
+  operator.kind
 }
 
 fn Cursor.eat_to(edit self, end: Int) -> Str {

@@ -51,6 +51,13 @@ test "an empty text comes next everywhere" {
   expect cursor.offset == 0
 }
 
+test "eat_operator consumes just the longest match" {
+  operators = Operators<Int>.of([("-", 1), ("-→", 2)])
+  var cursor = cursor_on("-→--x")
+  for kind in [2, 1, 1] { expect cursor.eat_operator(operators) == kind }
+  expect cursor.eat_operator(operators) is none and cursor.rest() == "x"
+}
+
 test "a line starts the source, and follows each line feed" {
   starts = [0, 1, 2, 3, 4].filter(at => cursor_on("a\r\nb", at).is_at_line_start())
   expect starts == [0, 3]
