@@ -6,6 +6,7 @@ pub module
 must only panic explicitly
 
 import ./src/cursor
+import ./src/lines
 import ./src/operators
 import ./src/scanner
 import ./src/span
@@ -20,6 +21,8 @@ pub type Scanner<Mode: Owned> = scanner.Scanner<Mode>
 pub type Operators<Kind: Owned> = operators.Operators<Kind>
 pub type Operator<Kind: Owned> = operators.Operator<Kind>
 pub type OperatorError = operators.OperatorError
+pub type LineIndex = lines.LineIndex
+pub type Position = lines.Position
 
 // A whole source, scanned.
 pub data Scan<Mode: Owned, Kind: Owned, Problem: Owned> {
