@@ -1,0 +1,110 @@
+// Reads the main line of a chess game in PGN. It shows backtracking, and taking tokens one at a
+// time.
+import lexkit { Cursor, LineIndex, Operators, Scanner }
+
+type Mode = game | variation
+type Kind = space | tag | comment | number | move | judgment | result | open | close
+type Problem = not_a_move | unclosed | unopened
+
+// The table finds O-O-O although O-O comes first, and 1-0 before the 1 is taken for a move number.
+const fixed = Operators<Kind>.of([
+  ("O-O", :move),
+  ("O-O-O", :move),
+  ("1-0", :result),
+  ("0-1", :result),
+  ("1/2-1/2", :result),
+  ("*", :result),
+  ("!", :judgment),
+  ("?", :judgment),
+  ("!!", :judgment),
+  ("??", :judgment),
+  ("!?", :judgment),
+  ("?!", :judgment),
+])
+
+const spaces = ascii_set(" \t\r\n")
+const digits = ascii_set("0123456789")
+const word_chars = ascii_set_where(c => c is 'a'..='z' | 'A'..='Z' | '0'..='9')
+
+fn recognize(edit cursor: Cursor<Mode>) -> Kind fails Problem {
+  if cursor.eat_run(spaces) != "" { return :space }
+  if cursor.eat("[") { return through(edit cursor, "]", :tag) }
+  if cursor.eat("\{") { return through(edit cursor, "}", :comment) }
+  if cursor.eat(")") {
+    return if cursor.pop_mode() { :close } else { fail :unopened }
+  }
+
+  if cursor.eat("(") {
+    cursor.push_mode(:variation)
+    return :open
+  }
+
+  kind = cursor.eat_operator(fixed) else number_or_move(edit cursor)
+  if kind == :move { _ = cursor.eat_if(char => char is '+' | '#') }
+  kind
+}
+
+fn through(edit cursor: Cursor<Mode>, closer: Str, kind: Kind) -> Kind fails Problem {
+  _ = cursor.eat_until(closer)
+  if cursor.eat(closer) { kind } else { fail :unclosed }
+}
+
+fn number_or_move(edit cursor: Cursor<Mode>) -> Kind fails Problem {
+  if cursor.eat_run(digits) != "" {
+    _ = cursor.eat_run(".")
+    return :number
+  }
+
+  if eat_move(edit cursor) { return :move }
+  _ = cursor.eat_run(word_chars)  // The whole word becomes one error.
+  fail :not_a_move
+}
+
+// In Nbd7 the b says which knight moves, but in Nb5 it's part of the square that it moves to. So
+// this first tries to read where the piece comes from, and goes back if no square follows.
+fn eat_move(edit cursor: Cursor<Mode>) -> Bool {
+  _ = cursor.eat_if(char => char is 'K' | 'Q' | 'R' | 'B' | 'N')
+  after_piece = cursor
+  _ = cursor.eat_if(is_file)
+  _ = cursor.eat_if(is_rank)
+  _ = cursor.eat("x")
+  if not eat_square(edit cursor) {
+    cursor = after_piece
+    if not eat_square(edit cursor) { return false }
+  }
+
+  not cursor.eat("=") or cursor.eat_if(char => char is 'Q' | 'R' | 'B' | 'N') is not none
+}
+
+fn eat_square(edit cursor: Cursor<Mode>) -> Bool {
+  cursor.eat_if(is_file) is not none and cursor.eat_if(is_rank) is not none
+}
+
+fn is_file(char: Char) -> Bool { char is 'a'..='h' }
+fn is_rank(char: Char) -> Bool { char is '1'..='8' }
+
+data Game { moves: List<Text> = [], problems: List<Text> = [] }
+
+fn read_game(source: Str) -> Game {
+  index = LineIndex.new(source)
+  var scanner = Scanner.new(source, Mode.game), game = Game {}
+  while scanner.next(recognize) is some(token) {
+    if token.outcome is :failed(problem) {
+      game.problems.push("{index.position(token.span.start)} {problem}: {token.text}")
+    }
+
+    if token.kind() == :move and scanner.open_modes.is_empty() { game.moves.push(token.text) }
+  }
+
+  for open in scanner.open_modes {
+    game.problems.push("{index.position(open.opened_by.start)} unclosed: {open.mode}")
+  }
+
+  game
+}
+
+fn main() {
+  game = read_game(`[Event "Club night"] 1. e4 e5 2. Nf3 (2. f4!? exf4 (2... d5)) Nc6 3. Bz5 1-0`)
+  Console.print(game.moves.join(" "))
+  for problem in game.problems { Console.print(problem) }
+}

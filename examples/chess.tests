@@ -1,0 +1,16 @@
+test "each form of move is one token" {
+  move = each("e4", "exd5", "Nb5", "Nbd7", "R1a3", "Qh4xe1#", "Bxc6+", "e8=Q", "O-O", "O-O-O+")
+  expect read_game("12... {move}!? 1/2-1/2") == Game { moves: [move] }
+}
+
+test "tags, comments and nested variations aren't in the main line" {
+  game = read_game(`[Site "e3"] 1. e4 {or (d4} e5 (1... c5 (1... e6) 2. c3) 2. Nf3 1-0`)
+  expect game == Game { moves: ["e4", "e5", "Nf3"] }
+}
+
+test "reading carries on after each mistake" {
+  game = read_game("1. e9 e5)\n2. Nf3 (2. f4 \{oops")
+  expect game.moves == ["e5", "Nf3"]
+  expect game.problems
+    == ["1:4 not_a_move: e9", "1:9 unopened: )", "2:15 unclosed: \{oops", "2:8 unclosed: variation"]
+}

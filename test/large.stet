@@ -1,0 +1,31 @@
+// Scans large and hostile sources with the template lexer. Any step that took more than linear time
+// would keep this from finishing.
+import lexkit { LineIndex }
+import ../examples/template
+
+data WrongScan { name: Text }
+
+fn check(name: Str, source: Str, tokens: Int, errors: Int, unclosed: Int) {
+  started = Clock.monotonic()
+  scan = lexkit.scan(source, template.Mode.text, template.recognize)
+  Console.print("{name}: {source.size} bytes, {tokens} tokens in {Clock.monotonic() - started}")
+
+  index = LineIndex.new(source)
+  var joined = "", column = 1
+  for token in scan.tokens {
+    if index.position(token.span.start).column != column { fail WrongScan { name } }
+    joined.add(token.text)
+    column += token.text.char_count()
+  }
+
+  counts = (scan.tokens.size, scan.tokens.count(token => token.is_error()), scan.unclosed.size)
+  if joined != source or counts != (tokens, errors, unclosed) { fail WrongScan { name } }
+}
+
+fn main() {
+  n = 1_000_000
+  check("ordinary", `Hi {{ user.name || "guest" }}`.repeat(n / 2), 14 * n / 2, 0, 0)
+  check("deep", `{{"`.repeat(n) + `"}}`.repeat(n), 4 * n, 0, 0)
+  check("errors at depth", `{{"`.repeat(n) + "\{\{" + "§".repeat(n), 3 * n + 1, n, 2 * n + 1)
+  check("unclosed comments", "\{\{" + "/* ".repeat(n), 2, 1, 1)
+}
