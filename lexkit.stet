@@ -44,8 +44,30 @@ pub fn scan<Mode: Owned + Copy, Kind: Owned, Problem: Owned>(
   recognize: fn(edit Cursor<Mode>) -> Kind fails Problem,
 ) -> Scan<Mode, Kind, Problem> {
   from source
+  claim result.tokens.flat_map(token => token.text.bytes) == source.bytes
+  claim every i, token in result.tokens {
+    token.is_piece_of(source) and token.span.start == end_of(result.tokens[..i])
+  }
+
+  claim end_of(result.tokens) == source.size
 
   var scanner = Scanner.new(source, base_mode), tokens = List<Token<Kind, Problem>>()
-  while scanner.next(recognize) is some(token) { tokens.push(token) }
+  while scanner.next(recognize) is some(token) {
+    invariant scanner.source == source and scanner.offset == end_of(tokens)
+    invariant tokens.flat_map(done => done.text.bytes) == source.bytes[..scanner.offset]
+    invariant every i, done in tokens {
+      done.is_piece_of(source) and done.span.start == end_of(tokens[..i])
+    }
+
+    decreases source.size - scanner.offset
+
+    tokens.push(token)
+  }
+
   Scan { tokens, unclosed: scanner.open_modes }
+}
+
+// Where these tokens stop, which is where the next one has to start.
+pub spec fn end_of<Kind: Owned, Problem: Owned>(tokens: [Token<Kind, Problem>]) -> Int {
+  if tokens.size == 0 { 0 } else { tokens[tokens.size - 1].span.end }
 }

@@ -15,8 +15,7 @@ pub type Scanner<Mode: Owned> {
   pub readonly base_mode: Mode,
   // The modes that are open, outermost first. At the end, these are the ones that never closed.
   pub readonly open_modes: List<OpenMode<Mode>>,
-}
-  claim @source.is_boundary(@offset)
+} where source.is_boundary(offset)
 
 // All that one call of a recognizer decided. Nothing has changed until `next` applies it.
 type Step<Mode: Owned, Kind: Owned, Problem: Owned> {
@@ -42,6 +41,15 @@ pub fn Scanner.next<Mode: Owned, Kind: Owned, Problem: Owned>(
   recognize: fn(edit Cursor<Mode>) -> Kind fails Problem,
 ) -> Token<Kind, Problem>? {
   from self
+  claim @source == old @source and identical(@base_mode, old @base_mode)
+  claim (result is none) == (old @offset == @source.size)
+  claim if result is some(token) {
+    token.span.start == old @offset and token.span.end == @offset and token.is_piece_of(@source)
+  } else {
+    identical(self, old self)
+  }
+
+  claim if result is some(token) and token.is_error() { identical(@open_modes, old @open_modes) }
 
   if @is_at_end() { return none }
   Step { outcome, end, kept, pushed } = take @plan(recognize)
@@ -69,6 +77,7 @@ fn Scanner.plan<Mode: Owned, Kind: Owned, Problem: Owned>(
   recognize: fn(edit Cursor<Mode>) -> Kind fails Problem,
 ) -> Step<Mode, Kind, Problem> {
   require not @is_at_end()
+  claim @offset < result.end and @source.is_boundary(result.end)
 
   var cursor = Cursor.new(@source, @offset, @base_mode, @open_modes)
   outcome = Outcome<Kind, Problem>.ok(recognize(edit cursor)) catch problem { :failed(problem) }

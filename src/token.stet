@@ -23,3 +23,11 @@ pub fn Token.is_error(self) -> Bool { @outcome is not :ok(_) }
 pub fn Token.kind(self) -> read Kind? {
   if @outcome is :ok(kind) { kind } else { none }
 }
+
+// Whether the token covers one or more whole characters of `source`, and has those as its text.
+pub spec fn Token.is_piece_of(self, source: Str) -> Bool {
+  @span.start < @span.end
+    and source.is_boundary(@span.start)
+    and source.is_boundary(@span.end)
+    and @text.bytes == source.bytes[@span.start..@span.end]
+}
