@@ -2,7 +2,7 @@
 //
 // A function that takes a recognizer is only proved for those that it's given. So it's given one
 // here that stands for all of them.
-import ./lexkit { Cursor, Scan, Scanner }
+import ./lexkit { Cursor, Operators, Scan, Scanner }
 
 pub data Refused { code: Int }
 
@@ -24,4 +24,12 @@ pub fn scan_with_any_replies(source: Str, replies: [Reply]) -> Scan<Int, Int, Re
   claim terminates
 
   lexkit.scan(source, 0, (edit cursor) => give(edit cursor, replies[cursor.start]))
+}
+
+// Two tables with the same entries give the same match, whatever order those were added in.
+pub fn order_is_ignored(a: [(Str, Int)], b: [(Str, Int)], text: Str) -> Bool {
+  proved require is_permutation(a, b)
+  claim if succeeds { result }
+
+  Operators.of(a).longest_match(text) == Operators.of(b).longest_match(text)
 }

@@ -110,7 +110,14 @@ pub fn Cursor.eat_operator<Mode: Owned, Kind: Owned + Copy>(
   edit self,
   operators: Operators<Kind>,
 ) -> Kind? {
+  claim if operators.longest_match((old self).rest()) is some(found) {
+    identical(result, some(found.kind)) and @offset == old @offset + found.spelling.size
+  } else {
+    result is none and @offset == old @offset
+  }
+
   operator = try operators.longest_match(@rest())
+  proof utf8_match(@source, operator.spelling, @offset)
   _ = @eat_to(@offset + operator.spelling.size)
   operator.kind
 }
