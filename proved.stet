@@ -2,7 +2,7 @@
 //
 // A function that takes a recognizer is only proved for those that it's given. So it's given one
 // here that stands for all of them.
-import ./lexkit { Cursor, Operators, Scan, Scanner }
+import ./lexkit { Cursor, OpenMode, Operators, Outcome, Scan, Scanner, Span, Token }
 
 pub data Refused { code: Int }
 
@@ -24,6 +24,75 @@ pub fn scan_with_any_replies(source: Str, replies: [Reply]) -> Scan<Int, Int, Re
   claim terminates
 
   lexkit.scan(source, 0, (edit cursor) => give(edit cursor, replies[cursor.start]))
+}
+
+// A call is an error exactly if it fails or consumes nothing. Its token covers what it consumed, or
+// else one character.
+pub fn errors_become_tokens(edit scanner: Scanner<Int>, reply: Reply) -> Token<Int, Refused>? {
+  require not scanner.is_at_end()
+  spec start = old scanner.offset
+  spec end = reply.cursor.offset
+  spec has_consumed = end > start and (old scanner).source.is_boundary(end)
+
+  claim result is some(token)
+    and if reply.should_fail {
+      token.outcome == :failed(Refused { code: reply.code })
+    } else if has_consumed {
+      token.outcome == :ok(reply.code)
+    } else {
+      token.outcome == :stalled
+    }
+
+  claim scanner.offset == if has_consumed { end } else { start + utf8_width(scanner.source[start]) }
+
+  scanner.next((edit cursor) => give(edit cursor, reply))
+}
+
+// Peeking only reads its scanner, and returns the token that comes next.
+pub fn peek_shows_next(scanner: Scanner<Int>, reply: Reply) -> Bool {
+  claim result
+
+  var ahead = copy scanner
+  peeked = scanner.peek((edit cursor) => give(edit cursor, reply))
+  peeked == ahead.next((edit cursor) => give(edit cursor, reply))
+}
+
+pub type Move = push(Int) | pop
+
+// After a good token, the modes that are open are those of a plain stack that made the same moves.
+pub fn modes_are_a_stack(edit scanner: Scanner<Int>, moves: [Move]) {
+  require not scanner.is_at_end()
+  claim modes_of(scanner.open_modes) == stack_after(modes_of(old scanner.open_modes), moves)
+
+  _ = scanner.next((edit cursor) => make_moves(edit cursor, moves))
+}
+
+fn make_moves(edit cursor: Cursor<Int>, moves: [Move]) -> Int fails Refused {
+  require not cursor.is_at_end()
+
+  _ = cursor.eat_char()
+  for done, move in moves {
+    invariant cursor.modes() == stack_after((old cursor).modes(), moves[..done])
+    invariant cursor.is_built_on(old cursor) and cursor.offset > old cursor.offset
+
+    match move {
+      :push(mode) => cursor.push_mode(mode)
+      :pop => _ = cursor.pop_mode()
+    }
+  }
+
+  0
+}
+
+spec fn modes_of(open: [OpenMode<Int>]) -> [Int] { open.map(each => each.mode) }
+
+spec fn stack_after(start: [Int], moves: [Move]) -> [Int] {
+  last = moves.last() else return start
+  before = stack_after(start, moves[..moves.size - 1])
+  match last {
+    :push(mode) => before + [mode]
+    :pop => before[..max(before.size - 1, 0)]
+  }
 }
 
 // Two tables with the same entries give the same match, whatever order those were added in.

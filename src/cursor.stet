@@ -132,6 +132,8 @@ fn Cursor.eat_to(edit self, end: Int) -> Str {
 
 // Returns the innermost mode that's open, or the base mode if none is.
 pub fn Cursor.mode(self) -> read Mode {
+  claim identical(result, if @depth() == 0 { @base } else { @modes()[@depth() - 1] })
+
   if not @pushed.is_empty() { return @pushed[@pushed.size - 1] }
   if not @kept.is_empty() { return @kept[@kept.size - 1].mode }
   @base
@@ -149,4 +151,12 @@ pub fn Cursor.pop_mode(edit self) -> Bool {
   if @kept.is_empty() { return false }
   @kept = @kept[..@kept.size - 1]
   true
+}
+
+// The modes that are open, outermost first.
+pub spec fn Cursor.modes(self) -> [Mode] { @kept.map(open => open.mode) + @pushed }
+
+// Whether this cursor still borrows the same stack as `earlier`, or the outer part of it.
+pub spec fn Cursor.is_built_on(self, earlier: Cursor<Mode>) -> Bool {
+  @kept.size <= earlier.kept.size and identical(@kept, earlier.kept[..@kept.size])
 }

@@ -50,12 +50,17 @@ pub fn Scanner.next<Mode: Owned, Kind: Owned, Problem: Owned>(
   }
 
   claim if result is some(token) and token.is_error() { identical(@open_modes, old @open_modes) }
+  claim if result is some(token) {
+    every i, open in @open_modes {
+      open.opened_by == token.span or identical((old @open_modes).get(i), some(open))
+    }
+  }
 
   if @is_at_end() { return none }
   Step { outcome, end, kept, pushed } = take @plan(recognize)
   span = Span { start: @offset, end }
   @open_modes.truncate(kept)
-  for mode in take pushed { @open_modes.push(OpenMode { mode, opened_by: span }) }
+  open_all(edit @open_modes, pushed, span)
   @offset = end
   Token { outcome, text: @source[span.start..end], span }
 }
@@ -100,4 +105,13 @@ fn Scanner.end_of_char(self) -> Size {
   var rest = @source[@offset..]
   _ = rest.next_char()
   @source.size - rest.size
+}
+
+fn open_all<Mode: Owned>(edit open: List<OpenMode<Mode>>, take modes: List<Mode>, opened_by: Span) {
+  claim open.size == old open.size + old modes.size and identical(open[..old open.size], old open)
+  claim every i, mode in old modes {
+    identical(open[old open.size + i].mode, mode) and open[old open.size + i].opened_by == opened_by
+  }
+
+  for mode in take modes { open.push(OpenMode { mode, opened_by }) }
 }
