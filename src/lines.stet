@@ -17,12 +17,18 @@ const stride = 128
 // Finds any offset's position in constant time. It borrows the source.
 pub type LineIndex { source: Str, checkpoints: List<Position> }
   claim @checkpoints.size == @source.size / stride + 1
+  claim every block, position in @checkpoints {
+    position.is_end_of(@source.bytes[..block * stride])
+  }
 
 pub fn LineIndex.new(source: Str) -> LineIndex {
   var position = Position { line: 1, column: 1 }
   var checkpoints: List<Position> = [position]
   for block in 0..source.size / stride {
-    position = after(position, source.bytes[block * stride..(block + 1) * stride])
+    invariant checkpoints.size == block + 1 and position == checkpoints[block]
+    invariant every i, done in checkpoints { done.is_end_of(source.bytes[..i * stride]) }
+
+    position = advance(position, source, block * stride, (block + 1) * stride)
     checkpoints.push(position)
   }
 
@@ -32,15 +38,24 @@ pub fn LineIndex.new(source: Str) -> LineIndex {
 // Returns the position of a span's start or end, or of any other offset between two characters.
 pub fn LineIndex.position(self, offset: Size) -> Position {
   require @source.is_boundary(offset)
+  claim result.is_end_of(@source.bytes[..offset])
 
   block = offset / stride
-  after(@checkpoints[block], @source.bytes[block * stride..offset])
+  advance(@checkpoints[block], @source, block * stride, offset)
 }
 
-// A block may begin or end inside a character, so this counts the bytes that start one.
-fn after(start: Position, bytes: [u8]) -> Position {
-  var line = start.line, column = start.column
-  for byte in bytes {
+// Moves the position of `start` on to `end`. Either may be inside a character, so this counts the
+// bytes that begin one.
+fn advance(position: Position, source: [u8], start: Size, end: Size) -> Position {
+  require start <= end <= source.size
+  proved require position.is_end_of(source[..start])
+  claim result.is_end_of(source[..end])
+
+  var line = position.line, column = position.column
+  for at in start..end {
+    invariant Position { line, column }.is_end_of(source[..at])
+
+    byte = source[at]
     if byte == '\n' {
       line += 1
       column = 1
@@ -50,4 +65,14 @@ fn after(start: Position, bytes: [u8]) -> Position {
   }
 
   Position { line, column }
+}
+
+// Whether this is the position just after `text`, counted from its beginning.
+pub spec fn Position.is_end_of(self, text: [u8]) -> Bool {
+  @line == 1 + text.count(byte => byte == '\n') and @column == 1 + chars_in_last_line(text)
+}
+
+spec fn chars_in_last_line(text: [u8]) -> Int {
+  if text.size == 0 or text[text.size - 1] == '\n' { return 0 }
+  chars_in_last_line(text[..text.size - 1]) + if text.is_boundary(text.size - 1) { 1 } else { 0 }
 }
