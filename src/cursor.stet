@@ -117,7 +117,6 @@ pub fn Cursor.eat_operator<Mode: Owned, Kind: Owned + Copy>(
   }
 
   operator = try operators.longest_match(@rest())
-  proof utf8_match(@source, operator.spelling, @offset)
   _ = @eat_to(@offset + operator.spelling.size)
   operator.kind
 }

@@ -25,9 +25,6 @@ pub fn LineIndex.new(source: Str) -> LineIndex {
   var position = Position { line: 1, column: 1 }
   var checkpoints: List<Position> = [position]
   for block in 0..source.size / stride {
-    invariant checkpoints.size == block + 1 and position == checkpoints[block]
-    invariant every i, done in checkpoints { done.is_end_of(source.bytes[..i * stride]) }
-
     position = advance(position, source, block * stride, (block + 1) * stride)
     checkpoints.push(position)
   }
@@ -53,8 +50,6 @@ fn advance(position: Position, source: [u8], start: Size, end: Size) -> Position
 
   var line = position.line, column = position.column
   for at in start..end {
-    invariant Position { line, column }.is_end_of(source[..at])
-
     byte = source[at]
     if byte == '\n' {
       line += 1

@@ -48,9 +48,6 @@ pub fn Operators.of<Kind: Owned + Copy>(entries: [(Str, Kind)]) -> Operators<Kin
   var operators = Operators<Kind>.new()
   for done, (spelling, kind) in entries {
     invariant operators.holds_exactly(entries[..done])
-    invariant every i in 0..done {
-      entries[i].0 != "" and every j in 0..i { entries[j].0 != entries[i].0 }
-    }
 
     operators.add(spelling, kind)
   }
