@@ -2,7 +2,7 @@
 //
 // A function that takes a recognizer is only proved for those that it's given. So it's given one
 // here that stands for all of them.
-import ./lexkit { Cursor, OpenMode, Operators, Outcome, Scan, Scanner, Span, Token }
+import ./lexkit { Cursor, LineIndex, OpenMode, Operators, Outcome, Scan, Scanner, Span, Token }
 
 pub data Refused { code: Int }
 
@@ -101,4 +101,11 @@ pub fn order_is_ignored(a: [(Str, Int)], b: [(Str, Int)], text: Str) -> Bool {
   claim if succeeds { result }
 
   Operators.of(a).longest_match(text) == Operators.of(b).longest_match(text)
+}
+
+// A cursor is at the start of a line exactly where a LineIndex gives column 1.
+pub fn line_starts_agree(cursor: Cursor<Int>) -> Bool {
+  claim result
+
+  cursor.is_at_line_start() == (LineIndex.new(cursor.source).position(cursor.offset).column == 1)
 }

@@ -40,26 +40,60 @@ internal fn Cursor.new(
   Cursor { source, start, offset: start, base, kept: open, pushed: [] }
 }
 
-pub fn Cursor.is_at_end(self) -> Bool { @offset == @source.size }
+pub fn Cursor.is_at_end(self) -> Bool {
+  claim result == (@peek() is none)
+
+  proof utf8_chars_size(@rest())
+  @offset == @source.size
+}
 
 // Returns true at the start of the source, and just after a line feed.
-pub fn Cursor.is_at_line_start(self) -> Bool { @offset == 0 or @source[@offset - 1] == '\n' }
+pub fn Cursor.is_at_line_start(self) -> Bool {
+  claim result == (@offset == 0 or appears_at(@source, "\n", @offset - 1))
+
+  @offset == 0 or @source[@offset - 1] == '\n'
+}
 
 // Returns what has been consumed of this token.
-pub fn Cursor.lexeme(self) -> Str { @source[@start..@offset] }
+pub fn Cursor.lexeme(self) -> Str {
+  claim result.bytes == @source.bytes[@start..@offset]
+
+  @source[@start..@offset]
+}
 
 // Returns all that hasn't been consumed.
-pub fn Cursor.rest(self) -> Str { @source[@offset..] }
+pub fn Cursor.rest(self) -> Str {
+  claim @source.bytes[..@offset] + result.bytes == @source.bytes
+
+  @source[@offset..]
+}
 
 // Returns the next character, or the one that's `ahead` characters after it.
 pub fn Cursor.peek(self, ahead: Size = 0) -> Char? {
-  var rest = @rest()
-  for _ in 0..ahead { _ = try rest.next_char() }
+  claim is_char_at(result, @source.bytes[@offset..], ahead)
+
+  char_at(@rest(), ahead)
+}
+
+fn char_at(text: Str, index: Size) -> Char? {
+  claim is_char_at(result, text, index)
+
+  var rest = text
+  for passed in 0..index {
+    invariant passed <= utf8_chars(text).size and utf8_chars(rest) == utf8_chars(text)[passed..]
+
+    _ = try rest.next_char()
+  }
+
   rest.next_char()
 }
 
 // Returns true if `text` comes next.
-pub fn Cursor.is_at(self, text: Str) -> Bool { @rest().starts_with(text) }
+pub fn Cursor.is_at(self, text: Str) -> Bool {
+  claim result == appears_at(@source, text, @offset)
+
+  @rest().starts_with(text)
+}
 
 // Consumes any one character. Returns none at the end.
 pub fn Cursor.eat_char(edit self) -> Char? { @eat_if(_ => true) }
@@ -158,4 +192,10 @@ pub spec fn Cursor.modes(self) -> [Mode] { @kept.map(open => open.mode) + @pushe
 // Whether this cursor still borrows the same stack as `earlier`, or the outer part of it.
 pub spec fn Cursor.is_built_on(self, earlier: Cursor<Mode>) -> Bool {
   @kept.size <= earlier.kept.size and identical(@kept, earlier.kept[..@kept.size])
+}
+
+// Whether this is what `text` has at `index`, counted in characters, or none if it's too short.
+pub spec fn is_char_at(found: Char?, text: [u8], index: Int) -> Bool {
+  chars = utf8_chars(text)
+  if found is some(char) { chars.get(index) == Int(char) } else { index >= chars.size }
 }

@@ -7,6 +7,13 @@ test "lookahead counts characters, and not bytes" {
   expect cursor.is_at("é♞") and not cursor.is_at("♞")
 }
 
+test "lookahead starts at the cursor once part of a token has been consumed" {
+  var cursor = cursor_on("x é♞1", 2)
+  expect cursor.eat("é")
+  expect cursor.peek() == '♞' and cursor.peek(1) == '1' and cursor.peek(2) is none
+  expect cursor.is_at("♞1") and not cursor.is_at(each("é", "x", "♞1 "))
+}
+
 test "peek sees the characters that eat_char then consumes" (source: Text) {
   first = cursor_on(source)
   var cursor = cursor_on(source)
@@ -61,6 +68,15 @@ test "eat_operator consumes just the longest match" {
 test "a line starts the source, and follows each line feed" {
   starts = [0, 1, 2, 3, 4].filter(at => cursor_on("a\r\nb", at).is_at_line_start())
   expect starts == [0, 3]
+}
+
+test "a line can start inside a token, but not after a lone CR" {
+  var cursor = cursor_on("a\rb\n\né\r\n"), starts = List<Size>()
+  while cursor.eat_char() is not none {
+    if cursor.is_at_line_start() { starts.push(cursor.offset) }
+  }
+
+  expect starts == [4, 5, 9]
 }
 
 test "assigning a copy back undoes what was consumed and pushed" {

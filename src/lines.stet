@@ -22,6 +22,8 @@ pub type LineIndex { source: Str, checkpoints: List<Position> }
   }
 
 pub fn LineIndex.new(source: Str) -> LineIndex {
+  claim result.source == source
+
   var position = Position { line: 1, column: 1 }
   var checkpoints: List<Position> = [position]
   for block in 0..source.size / stride {
@@ -36,6 +38,9 @@ pub fn LineIndex.new(source: Str) -> LineIndex {
 pub fn LineIndex.position(self, offset: Size) -> Position {
   require @source.is_boundary(offset)
   claim result.is_end_of(@source.bytes[..offset])
+  claim (result.column == 1) == (offset == 0 or @source[offset - 1] == '\n') by {
+    lines_begin_with_a_char(@source, offset)
+  }
 
   block = offset / stride
   advance(@checkpoints[block], @source, block * stride, offset)
@@ -68,6 +73,17 @@ pub spec fn Position.is_end_of(self, text: [u8]) -> Bool {
 }
 
 spec fn chars_in_last_line(text: [u8]) -> Int {
+  claim result >= 0
+
   if text.size == 0 or text[text.size - 1] == '\n' { return 0 }
   chars_in_last_line(text[..text.size - 1]) + if text.is_boundary(text.size - 1) { 1 } else { 0 }
+}
+
+// In valid text, a byte that follows a line feed always begins a character.
+proof fn lines_begin_with_a_char(text: Str, end: Int) {
+  require 0 <= end <= text.size
+  decreases end
+  claim end == 0 or text[end - 1] == '\n' or chars_in_last_line(text.bytes[..end]) > 0
+
+  if end > 0 { lines_begin_with_a_char(text, end - 1) }
 }
