@@ -103,8 +103,20 @@ fn read_game(source: Str) -> Game {
   game
 }
 
+// Returns the game as it was written, mistakes and all, but without marks such as !? and ??.
+//
+// If a demo never calls `scan`, `stet prove` lists that function's invariants as "Not proved" for
+// the demo, although they're proved for every program that does.
+fn without_judgments(source: Str) -> Text {
+  tokens = lexkit.scan(source, Mode.game, recognize).tokens
+  tokens.filter(token => token.kind() != :judgment).map(token => token.text).join("")
+}
+
 fn main() {
-  game = read_game(`[Event "Club night"] 1. e4 e5 2. Nf3 (2. f4!? exf4 (2... d5)) Nc6 3. Bz5 1-0`)
+  source = `[Event "Club night"] 1. e4 e5 2. Nf3 (2. f4!? exf4 (2... d5)) Nc6 3. Bz5 1-0`
+  Console.print(without_judgments(source))
+
+  game = read_game(source)
   Console.print(game.moves.join(" "))
   for problem in game.problems { Console.print(problem) }
 }

@@ -14,3 +14,7 @@ test "reading carries on after each mistake" {
   expect game.problems
     == ["1:4 not_a_move: e9", "1:9 unopened: )", "2:15 unclosed: \{oops", "2:8 unclosed: variation"]
 }
+
+test "removing judgments leaves comments and mistakes as they were" {
+  expect without_judgments("1. e4!? \{why?} e9?? (é") == "1. e4 \{why?} e9 (é"
+}
