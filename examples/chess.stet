@@ -1,5 +1,8 @@
 // Reads the main line of a chess game in PGN. It shows backtracking, and taking tokens one at a
 // time.
+//
+// Each demo calls `scan` and `eat_while`. If one didn't, `stet prove` would list their invariants
+// as "Not proved" for that demo, although they're proved for every program that does call them.
 import lexkit { Cursor, LineIndex, Operators, Scanner }
 
 type Mode = game | variation
@@ -24,7 +27,6 @@ const fixed = Operators<Kind>.of([
 
 const spaces = ascii_set(" \t\r\n")
 const digits = ascii_set("0123456789")
-const word_chars = ascii_set_where(c => c is 'a'..='z' | 'A'..='Z' | '0'..='9')
 
 fn recognize(edit cursor: Cursor<Mode>) -> Kind fails Problem {
   if cursor.eat_run(spaces) != "" { return :space }
@@ -56,7 +58,7 @@ fn number_or_move(edit cursor: Cursor<Mode>) -> Kind fails Problem {
   }
 
   if eat_move(edit cursor) { return :move }
-  _ = cursor.eat_run(word_chars)  // The whole word becomes one error.
+  _ = cursor.eat_while(is_word_char)  // The whole word becomes one error.
   fail :not_a_move
 }
 
@@ -80,6 +82,7 @@ fn eat_square(edit cursor: Cursor<Mode>) -> Bool {
   cursor.eat_if(is_file) is not none and cursor.eat_if(is_rank) is not none
 }
 
+fn is_word_char(char: Char) -> Bool { char is 'a'..='z' | 'A'..='Z' | '0'..='9' }
 fn is_file(char: Char) -> Bool { char is 'a'..='h' }
 fn is_rank(char: Char) -> Bool { char is '1'..='8' }
 
@@ -104,9 +107,6 @@ fn read_game(source: Str) -> Game {
 }
 
 // Returns the game as it was written, mistakes and all, but without marks such as !? and ??.
-//
-// If a demo never calls `scan`, `stet prove` lists that function's invariants as "Not proved" for
-// the demo, although they're proved for every program that does.
 fn without_judgments(source: Str) -> Text {
   tokens = lexkit.scan(source, Mode.game, recognize).tokens
   tokens.filter(token => token.kind() != :judgment).map(token => token.text).join("")

@@ -96,10 +96,17 @@ pub fn Cursor.is_at(self, text: Str) -> Bool {
 }
 
 // Consumes any one character. Returns none at the end.
-pub fn Cursor.eat_char(edit self) -> Char? { @eat_if(_ => true) }
+pub fn Cursor.eat_char(edit self) -> Char? {
+  claim result == (old self).peek() and @has_eaten_char(old self, result)
+
+  @eat_if(_ => true)
+}
 
 // Consumes one character, if it passes the test.
 pub fn Cursor.eat_if(edit self, accepts: fn(Char) -> Bool) -> Char? {
+  claim result == if (old self).peek() is some(next) and accepts(next) { some(next) } else { none }
+  claim @has_eaten_char(old self, result)
+
   var rest = @rest()
   char = try rest.next_char()
   if not accepts(char) { return none }
@@ -109,6 +116,8 @@ pub fn Cursor.eat_if(edit self, accepts: fn(Char) -> Bool) -> Char? {
 
 // Consumes `text`, if it comes next.
 pub fn Cursor.eat(edit self, text: Str) -> Bool {
+  claim result == (old self).is_at(text) and @has_eaten(old self, if result { text } else { "" })
+
   rest = @rest().strip_prefix(text) else return false
   @offset = @source.size - rest.size
   true
@@ -116,17 +125,45 @@ pub fn Cursor.eat(edit self, text: Str) -> Bool {
 
 // Consumes characters for as long as they pass the test, and returns them.
 pub fn Cursor.eat_while(edit self, accepts: fn(Char) -> Bool) -> Str {
+  claim @has_eaten(old self, result)
+  claim every char: Char {
+    if has_char(result, char) { accepts(char) }
+  }
+
+  claim if @peek() is some(next) { not accepts(next) }
+
   var rest = @rest(), end = @offset
-  while rest.next_char() is some(char) and accepts(char) { end = @source.size - rest.size }
-  @eat_to(end)
+  while rest.next_char() is some(char) and accepts(char) {
+    invariant @offset <= end and @source.is_boundary(end) and rest == @source[end..]
+    invariant every seen: Char {
+      if has_char(@source.bytes[@offset..end], seen) { accepts(seen) }
+    }
+
+    proof one_more_char(@source, @offset, end)
+    end = @source.size - rest.size
+  }
+
+  // Once a function has claims about a closure, `stet add` can't prove eat_to's guard in it.
+  text = @source.first_bytes(end).last_bytes(end - @offset)
+  @offset = end
+  text
 }
 
 // Consumes a run of ASCII characters, and returns it. This is faster than eat_while.
-pub fn Cursor.eat_run(edit self, set: AsciiSet) -> Str { @eat_to(@source.skip(@offset, set)) }
+pub fn Cursor.eat_run(edit self, set: AsciiSet) -> Str {
+  claim @has_eaten(old self, result)
+  claim every byte in result.bytes { set.has(byte) }
+  claim @is_at_end() or not set.has(@source[@offset])
+
+  @eat_to(@source.skip(@offset, set))
+}
 
 // Consumes and returns all that comes before `stop`, or all the rest if there's no `stop`.
 pub fn Cursor.eat_until(edit self, stop: Str) -> Str {
   from self
+  claim @has_eaten(old self, result)
+  claim every at in old @offset..@offset { not appears_at(@source, stop, at) }
+  claim @is_at_end() or @is_at(stop)
 
   (before, _) = @rest().cut_text(stop)
   @eat_to(@offset + before.size)
@@ -135,6 +172,9 @@ pub fn Cursor.eat_until(edit self, stop: Str) -> Str {
 // Consumes `size` bytes, for a token that other code has measured in rest(). Returns none if that
 // would pass the end or split a character.
 pub fn Cursor.eat_bytes(edit self, size: Size) -> Str? {
+  claim (result is not none) == @source.is_boundary(old @offset + size)
+  claim @has_eaten(old self, result else "") and if result is some(text) { text.size == size }
+
   if not @source.is_boundary(@offset + size) { return none }
   @eat_to(@offset + size)
 }
@@ -145,9 +185,9 @@ pub fn Cursor.eat_operator<Mode: Owned, Kind: Owned + Copy>(
   operators: Operators<Kind>,
 ) -> Kind? {
   claim if operators.longest_match((old self).rest()) is some(found) {
-    identical(result, some(found.kind)) and @offset == old @offset + found.spelling.size
+    identical(result, some(found.kind)) and @has_eaten(old self, found.spelling)
   } else {
-    result is none and @offset == old @offset
+    result is none and identical(self, old self)
   }
 
   operator = try operators.longest_match(@rest())
@@ -198,4 +238,40 @@ pub spec fn Cursor.is_built_on(self, earlier: Cursor<Mode>) -> Bool {
 pub spec fn is_char_at(found: Char?, text: [u8], index: Int) -> Bool {
   chars = utf8_chars(text)
   if found is some(char) { chars.get(index) == Int(char) } else { index >= chars.size }
+}
+
+// Whether `char` is one of the characters of `text`.
+pub spec fn has_char(text: [u8], char: Char) -> Bool { utf8_chars(text).has(Int(char)) }
+
+// Whether `text` came next for `earlier`, and moving past it is all that has changed since.
+pub spec fn Cursor.has_eaten(self, earlier: Cursor<Mode>, text: [u8]) -> Bool {
+  appears_at(earlier.source, text, earlier.offset)
+    and @offset == earlier.offset + text.size
+    and @source == earlier.source
+    and @start == earlier.start
+    and identical(@base, earlier.base)
+    and identical(@kept, earlier.kept)
+    and identical(@pushed, earlier.pushed)
+}
+
+// The same for one character, or for nothing if there's none.
+pub spec fn Cursor.has_eaten_char(self, earlier: Cursor<Mode>, eaten: Char?) -> Bool {
+  @has_eaten(earlier, if eaten is some(char) { utf8_of(Int(char)) } else { [] })
+}
+
+// Extending text[start..end] over the next character adds just that one to its characters.
+proof fn one_more_char(text: Str, start: Int, end: Int) {
+  require start <= end < text.size, text.is_boundary(start), text.is_boundary(end)
+
+  spec next = end + utf8_width(text[end])
+
+  claim utf8_chars(text.bytes[start..next])
+    == utf8_chars(text.bytes[start..end]) + [utf8_point(text.bytes[end..], 0)]
+
+  utf8_part(text, start, end)
+  utf8_part(text, end, text.size)
+  utf8_rest(text.bytes[end..])
+  utf8_chars_join(text.bytes[start..end], text.bytes[end..next])
+  prove text.bytes[start..next] == text.bytes[start..end] + text.bytes[end..next]
+  prove utf8_chars(text.bytes[end..next]) == [utf8_point(text.bytes[end..], 0)]
 }

@@ -47,6 +47,27 @@ test "each helper returns what it consumed" {
   expect cursor.lexeme() == "12€€ /* a*b */" and cursor.rest() == "!"
 }
 
+test "eat_while goes on past any line break that its test accepts" {
+  var cursor = cursor_on(" \n\r\n\r\tx\n")
+  expect cursor.eat_while(char => char.is_space()) == " \n\r\n\r\t"
+  expect cursor.eat_while(_ => true) == "x\n" and cursor.is_at_end()
+}
+
+test "a test that keeps count is asked once about each character, in order" {
+  var cursor = cursor_on("aé♞😀x"), asked = ""
+  expect cursor.eat_while(char => {
+    asked.push_char(char)
+    asked.char_count() <= 2
+  }) == "aé"
+
+  expect cursor.eat_if(char => {
+    asked.push_char(char)
+    true
+  }) == '♞'
+
+  expect asked == "aé♞♞"
+}
+
 test "eat_until takes the rest if its stop never comes" {
   var cursor = cursor_on("a*é")
   expect cursor.eat_until("*/") == "a*é" and cursor.is_at_end()
