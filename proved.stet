@@ -57,40 +57,105 @@ pub fn peek_shows_next(scanner: Scanner<Int>, reply: Reply) -> Bool {
   peeked == ahead.next((edit cursor) => give(edit cursor, reply))
 }
 
-pub type Move = push(Int) | pop
+// What a recognizer finds when it's called.
+pub data View { source: Text, start: Size, offset: Size, mode: Int, depth: Int }
 
-// After a good token, the modes that are open are those of a plain stack that made the same moves.
-pub fn modes_are_a_stack(edit scanner: Scanner<Int>, moves: [Move]) {
-  require not scanner.is_at_end()
-  claim modes_of(scanner.open_modes) == stack_after(modes_of(old scanner.open_modes), moves)
-
-  _ = scanner.next((edit cursor) => make_moves(edit cursor, moves))
+fn report_view(edit cursor: Cursor<Int>) -> Int fails View {
+  fail View {
+    source: cursor.source,
+    start: cursor.start,
+    offset: cursor.offset,
+    mode: cursor.mode(),
+    depth: cursor.depth(),
+  }
 }
 
-fn make_moves(edit cursor: Cursor<Int>, moves: [Move]) -> Int fails Refused {
-  require not cursor.is_at_end()
+// Both `peek` and `next` call their recognizer at the scanner's place, and in its innermost mode.
+pub fn recognizers_start_at_the_scanner(scanner: Scanner<Int>) -> Bool {
+  require not scanner.is_at_end()
+  claim result
 
-  _ = cursor.eat_char()
+  expected = Outcome<Int, View>.failed(View {
+    source: scanner.source,
+    start: scanner.offset,
+    offset: scanner.offset,
+    mode: scanner.open_modes.last()?.mode else scanner.base_mode,
+    depth: scanner.open_modes.size,
+  })
+
+  var ahead = copy scanner
+  scanner.peek(report_view)?.outcome == expected and ahead.next(report_view)?.outcome == expected
+}
+
+pub type Move = push(Int) | pop
+
+// What a recognizer can do in one call by the cursor's methods: consume `size` bytes, which does
+// nothing if they aren't whole characters, push and pop modes, and then return `code` or fail.
+pub data Turn { size: Size, moves: List<Move>, code: Int, should_fail: Bool }
+
+fn play(edit cursor: Cursor<Int>, turn: Turn) -> Int fails Refused {
+  _ = cursor.eat_bytes(turn.size)
+  make_moves(edit cursor, turn.moves)
+  if turn.should_fail { fail Refused { code: turn.code } }
+  turn.code
+}
+
+fn make_moves(edit cursor: Cursor<Int>, moves: [Move]) {
+  spec span = Span { start: old cursor.start, end: old cursor.offset }
+
+  claim cursor.offset == old cursor.offset and cursor.is_built_on(old cursor)
+  claim cursor.open_modes(span) == stack_after((old cursor).open_modes(span), moves, span)
+
   for done, move in moves {
-    invariant cursor.modes() == stack_after((old cursor).modes(), moves[..done])
-    invariant cursor.is_built_on(old cursor) and cursor.offset > old cursor.offset
+    invariant cursor.offset == old cursor.offset and cursor.is_built_on(old cursor)
+    invariant cursor.open_modes(span)
+      == stack_after((old cursor).open_modes(span), moves[..done], span)
 
     match move {
       :push(mode) => cursor.push_mode(mode)
       :pop => _ = cursor.pop_mode()
     }
   }
-
-  0
 }
 
-spec fn modes_of(open: [OpenMode<Int>]) -> [Int] { open.map(each => each.mode) }
+// After a good token, the modes that are open are those of a plain stack that made the same moves,
+// and each has the span of the token that pushed it. An error leaves them as they were.
+pub fn modes_are_a_stack(edit scanner: Scanner<Int>, turn: Turn) -> Token<Int, Refused>? {
+  require not scanner.is_at_end()
+  claim result is some(token) and follows(token, turn, scanner.source)
+  claim if result is some(token) {
+    scanner.open_modes == open_after(old scanner.open_modes, token, turn)
+  }
 
-spec fn stack_after(start: [Int], moves: [Move]) -> [Int] {
+  scanner.next((edit cursor) => play(edit cursor, turn))
+}
+
+// Whether a token ends where README.md's table says for this turn, and has the outcome given there.
+spec fn follows(token: Token<Int, Refused>, turn: Turn, source: [u8]) -> Bool {
+  start = token.span.start
+  if start >= source.size { return false }
+  has_consumed = turn.size > 0 and source.is_boundary(start + turn.size)
+  token.span.end == start + if has_consumed { turn.size } else { utf8_width(source[start]) }
+    and match token.outcome {
+      :ok(kind) => kind == turn.code and has_consumed and not turn.should_fail
+      :failed(problem) => problem.code == turn.code and turn.should_fail
+      :stalled => not has_consumed and not turn.should_fail
+    }
+}
+
+spec fn open_after(
+  open: [OpenMode<Int>],
+  token: Token<Int, Refused>,
+  turn: Turn,
+) -> [OpenMode<Int>] {
+  if token.outcome is :ok(_) { stack_after(open, turn.moves, token.span) } else { open }
+}
+
+spec fn stack_after(start: [OpenMode<Int>], moves: [Move], opened_by: Span) -> [OpenMode<Int>] {
   last = moves.last() else return start
-  before = stack_after(start, moves[..moves.size - 1])
+  before = stack_after(start, moves[..moves.size - 1], opened_by)
   match last {
-    :push(mode) => before + [mode]
+    :push(mode) => before + [OpenMode { mode, opened_by }]
     :pop => before[..max(before.size - 1, 0)]
   }
 }

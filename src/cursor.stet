@@ -213,13 +213,26 @@ pub fn Cursor.mode(self) -> read Mode {
 }
 
 // Returns how many modes are open. The base mode doesn't count.
-pub fn Cursor.depth(self) -> Int { @kept.size + @pushed.size }
+pub fn Cursor.depth(self) -> Int {
+  claim result == @modes().size
+
+  @kept.size + @pushed.size
+}
 
 // Opens a mode inside the current one.
-pub fn Cursor.push_mode(edit self, take mode: Mode) { @pushed.push(mode) }
+pub fn Cursor.push_mode(edit self, take mode: Mode) {
+  claim identical(@modes(), (old self).modes() + [old mode]) and @is_in_place_of(old self)
+
+  @pushed.push(mode)
+}
 
 // Closes the innermost mode. Returns false if none is open, since the base mode can't be closed.
 pub fn Cursor.pop_mode(edit self) -> Bool {
+  spec before = (old self).modes()
+
+  claim result == (before.size > 0)
+  claim identical(@modes(), before[..max(before.size - 1, 0)]) and @is_in_place_of(old self)
+
   if @pushed.pop() is not none { return true }
   if @kept.is_empty() { return false }
   @kept = @kept[..@kept.size - 1]
@@ -228,6 +241,19 @@ pub fn Cursor.pop_mode(edit self) -> Bool {
 
 // The modes that are open, outermost first.
 pub spec fn Cursor.modes(self) -> [Mode] { @kept.map(open => open.mode) + @pushed }
+
+// The same with their spans, if this cursor's token turns out to cover `span`.
+pub spec fn Cursor.open_modes(self, span: Span) -> [OpenMode<Mode>] {
+  @kept + @pushed.map(mode => OpenMode { mode, opened_by: span })
+}
+
+// Whether nothing but the open modes has changed since `earlier`.
+pub spec fn Cursor.is_in_place_of(self, earlier: Cursor<Mode>) -> Bool {
+  @source == earlier.source
+    and @start == earlier.start
+    and @offset == earlier.offset
+    and identical(@base, earlier.base)
+}
 
 // Whether this cursor still borrows the same stack as `earlier`, or the outer part of it.
 pub spec fn Cursor.is_built_on(self, earlier: Cursor<Mode>) -> Bool {

@@ -27,6 +27,9 @@ type Step<Mode: Owned, Kind: Owned, Problem: Owned> {
 }
 
 pub fn Scanner.new(source: Str, take base_mode: Mode) -> Scanner<Mode> {
+  claim result.source == source and result.offset == 0
+  claim identical(result.base_mode, old base_mode) and result.open_modes.is_empty()
+
   Scanner { source, offset: 0, base_mode, open_modes: [] }
 }
 
