@@ -51,6 +51,9 @@ pub fn scan<Mode: Owned + Copy, Kind: Owned, Problem: Owned>(
 
   claim end_of(result.tokens) == source.size
 
+  // An unclosed mode is never blamed on an error, or on a place that isn't a token.
+  claim every open in result.unclosed { has_good_token(result.tokens, open.opened_by) }
+
   var scanner = Scanner.new(source, base_mode), tokens = List<Token<Kind, Problem>>()
   while scanner.next(recognize) is some(token) {
     invariant scanner.source == source and scanner.offset == end_of(tokens)
@@ -59,6 +62,7 @@ pub fn scan<Mode: Owned + Copy, Kind: Owned, Problem: Owned>(
       done.is_piece_of(source) and done.span.start == end_of(tokens[..i])
     }
 
+    invariant every open in scanner.open_modes { has_good_token(tokens, open.opened_by) }
     decreases source.size - scanner.offset
 
     tokens.push(token)
@@ -70,4 +74,12 @@ pub fn scan<Mode: Owned + Copy, Kind: Owned, Problem: Owned>(
 // Where these tokens stop, which is where the next one has to start.
 pub spec fn end_of<Kind: Owned, Problem: Owned>(tokens: [Token<Kind, Problem>]) -> Int {
   if tokens.size == 0 { 0 } else { tokens[tokens.size - 1].span.end }
+}
+
+// Whether one of these tokens has exactly this span, and isn't an error.
+pub spec fn has_good_token<Kind: Owned, Problem: Owned>(
+  tokens: [Token<Kind, Problem>],
+  span: Span,
+) -> Bool {
+  any token in tokens { token.span == span and token.outcome is :ok(_) }
 }

@@ -29,6 +29,16 @@ test "a scan is clean only without errors and open modes" {
   expect not scan(each("(", ")", "(?)"), '.', nested).is_clean()
 }
 
+test "the recognizer is called once for each token, in order" {
+  var starts = List<Size>()
+  result = scan("(é)]", '.', (edit cursor) => {
+    starts.push(cursor.start)
+    nested(edit cursor)
+  })
+
+  expect starts == [0, 1, 3, 4] and result.tokens.size == 4
+}
+
 test "neighbouring errors stay apart" {
   result = scan("?é)", '.', nested)
   expect result.tokens.map(token => token.text) == ["?", "é", ")"]

@@ -130,6 +130,57 @@ pub fn modes_are_a_stack(edit scanner: Scanner<Int>, turn: Turn) -> Token<Int, R
   scanner.next((edit cursor) => play(edit cursor, turn))
 }
 
+// The same for a whole scan, whose recognizer plays the turn for the offset that it's called at.
+// Each token has its turn's outcome, and `unclosed` is all that a plain stack would have left.
+pub fn scan_reports_everything(
+  source: Str,
+  base_mode: Int,
+  turns: [Turn],
+) -> Scan<Int, Int, Refused> {
+  require turns.size == source.size
+  claim is_report_of(result, source, turns)
+  claim same as scan_by_steps
+
+  lexkit.scan(source, base_mode, (edit cursor) => play(edit cursor, turns[cursor.start]))
+}
+
+// `scan`'s invariants can't mention the turns, so they're stated on this loop, which is proved to
+// give the same result.
+fn scan_by_steps(source: Str, base_mode: Int, turns: [Turn]) -> Scan<Int, Int, Refused> {
+  require turns.size == source.size
+  claim is_report_of(result, source, turns)
+  claim never panics
+  claim terminates
+
+  var scanner = Scanner.new(source, base_mode), tokens = List<Token<Int, Refused>>()
+  while scanner.next((edit cursor) => play(edit cursor, turns[cursor.start])) is some(token) {
+    invariant scanner.source == source and tokens.size <= scanner.offset
+    invariant every done in tokens {
+      done.span.start < source.size and follows(done, turns[done.span.start], source)
+    }
+
+    invariant scanner.open_modes == left_open(tokens, turns)
+    decreases source.size - scanner.offset
+
+    tokens.push(token)
+  }
+
+  Scan { tokens, unclosed: scanner.open_modes }
+}
+
+spec fn is_report_of(scan: Scan<Int, Int, Refused>, source: [u8], turns: [Turn]) -> Bool {
+  scan.unclosed == left_open(scan.tokens, turns) and every token in scan.tokens {
+    turns.get(token.span.start) is some(turn) and follows(token, turn, source)
+  }
+}
+
+// The modes that are open after these tokens.
+spec fn left_open(tokens: [Token<Int, Refused>], turns: [Turn]) -> [OpenMode<Int>] {
+  last = tokens.last() else return []
+  before = left_open(tokens[..tokens.size - 1], turns)
+  if turns.get(last.span.start) is some(turn) { open_after(before, last, turn) } else { before }
+}
+
 // Whether a token ends where README.md's table says for this turn, and has the outcome given there.
 spec fn follows(token: Token<Int, Refused>, turn: Turn, source: [u8]) -> Bool {
   start = token.span.start
@@ -143,6 +194,7 @@ spec fn follows(token: Token<Int, Refused>, turn: Turn, source: [u8]) -> Bool {
     }
 }
 
+// The modes that are open once this token is done.
 spec fn open_after(
   open: [OpenMode<Int>],
   token: Token<Int, Refused>,
