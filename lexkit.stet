@@ -33,6 +33,8 @@ pub data Scan<Mode: Owned, Kind: Owned, Problem: Owned> {
 
 // Returns true if no token is an error and no mode was left open.
 pub fn Scan.is_clean(self) -> Bool {
+  claim result == (@unclosed.size == 0 and every token in @tokens { token.outcome is :ok(_) })
+
   @unclosed.is_empty() and not @tokens.any(token => token.is_error())
 }
 

@@ -29,6 +29,15 @@ test "a scan is clean only without errors and open modes" {
   expect not scan(each("(", ")", "(?)"), '.', nested).is_clean()
 }
 
+test "a scan whose only error is a stalled token isn't clean" {
+  source = each("a12", "1a2", "12a")
+  result =
+    scan<(), Bool, Problem>(source, (), (edit cursor) => cursor.eat_run(ascii_set("12")) != "")
+  expect result.tokens.count(token => token.outcome is :stalled) == 1
+  expect result.tokens.all(token => token.outcome is not :failed(_)) and result.unclosed.is_empty()
+  expect not result.is_clean()
+}
+
 test "the recognizer is called once for each token, in order" {
   var starts = List<Size>()
   result = scan("(é)]", '.', (edit cursor) => {

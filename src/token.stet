@@ -17,10 +17,17 @@ pub data Token<Kind: Owned, Problem: Owned> {
   span: Span,
 }
 
-pub fn Token.is_error(self) -> Bool { @outcome is not :ok(_) }
+pub fn Token.is_error(self) -> Bool {
+  claim result == (@outcome is :failed(_) | :stalled)
+
+  @outcome is not :ok(_)
+}
 
 // Returns none for an error token.
 pub fn Token.kind(self) -> read Kind? {
+  claim (result is none) == @is_error()
+  claim if @outcome is :ok(kind) { identical(result, some(kind)) }
+
   if @outcome is :ok(kind) { kind } else { none }
 }
 

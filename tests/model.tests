@@ -69,6 +69,7 @@ test "a scan agrees with the model" (source: Text, turns: List<Turn>) {
   }) == pieces
 
   expect result.unclosed == open
+  expect result.is_clean() == (open.is_empty() and pieces.all(piece => piece.outcome is :ok(_)))
   expect result.tokens.map(token => token.text).join("") == source
 }
 
