@@ -3,6 +3,7 @@
 // A function that takes a recognizer is only proved for those that it's given. So it's given one
 // here that stands for all of them.
 import ./lexkit { Cursor, LineIndex, OpenMode, Operators, Outcome, Scan, Scanner, Span, Token }
+import ./src/cursor { has_char }
 
 pub data Refused { code: Int }
 
@@ -225,4 +226,16 @@ pub fn line_starts_agree(cursor: Cursor<Int>) -> Bool {
   claim result
 
   cursor.is_at_line_start() == (LineIndex.new(cursor.source).position(cursor.offset).column == 1)
+}
+
+// eat_while consumes the characters that pass the test, up to the first that doesn't.
+pub fn eat_while_takes_a_run(edit cursor: Cursor<Int>, accepts: fn(Char) -> Bool) -> Str {
+  claim cursor.has_eaten(old cursor, result)
+  claim every char: Char {
+    if has_char(result, char) { accepts(char) }
+  }
+
+  claim if cursor.peek() is some(next) { not accepts(next) }
+
+  cursor.eat_while(accepts)
 }

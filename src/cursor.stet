@@ -124,14 +124,9 @@ pub fn Cursor.eat(edit self, text: Str) -> Bool {
 }
 
 // Consumes characters for as long as they pass the test, and returns them.
+//
+// Its claims are in proved.stet. With them here, `stet add` can't prove eat_to's guard.
 pub fn Cursor.eat_while(edit self, accepts: fn(Char) -> Bool) -> Str {
-  claim @has_eaten(old self, result)
-  claim every char: Char {
-    if has_char(result, char) { accepts(char) }
-  }
-
-  claim if @peek() is some(next) { not accepts(next) }
-
   var rest = @rest(), end = @offset
   while rest.next_char() is some(char) and accepts(char) {
     invariant @offset <= end and @source.is_boundary(end) and rest == @source[end..]
@@ -143,10 +138,7 @@ pub fn Cursor.eat_while(edit self, accepts: fn(Char) -> Bool) -> Str {
     end = @source.size - rest.size
   }
 
-  // Once a function has claims about a closure, `stet add` can't prove eat_to's guard in it.
-  text = @source.first_bytes(end).last_bytes(end - @offset)
-  @offset = end
-  text
+  @eat_to(end)
 }
 
 // Consumes a run of ASCII characters, and returns it. This is faster than eat_while.
