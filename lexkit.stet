@@ -60,10 +60,13 @@ pub fn scan<Mode: Owned + Copy, Kind: Owned, Problem: Owned>(
   while scanner.next(recognize) is some(token) {
     invariant scanner.source == source and scanner.offset == end_of(tokens)
     invariant tokens.flat_map(done => done.text.bytes) == source.bytes[..scanner.offset]
+
+    // Each token so far starts where the one before it ends.
     invariant every i, done in tokens {
       done.is_piece_of(source) and done.span.start == end_of(tokens[..i])
     }
 
+    // Only a good token opens a mode, and a mode keeps its span for as long as it's open.
     invariant every open in scanner.open_modes { has_good_token(tokens, open.opened_by) }
     decreases source.size - scanner.offset
 

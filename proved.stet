@@ -108,7 +108,6 @@ fn make_moves(edit cursor: Cursor<Int>, moves: [Move]) {
   claim cursor.open_modes(span) == stack_after((old cursor).open_modes(span), moves, span)
 
   for done, move in moves {
-    invariant cursor.offset == old cursor.offset and cursor.is_built_on(old cursor)
     invariant cursor.open_modes(span)
       == stack_after((old cursor).open_modes(span), moves[..done], span)
 
@@ -155,11 +154,11 @@ fn scan_by_steps(source: Str, base_mode: Int, turns: [Turn]) -> Scan<Int, Int, R
 
   var scanner = Scanner.new(source, base_mode), tokens = List<Token<Int, Refused>>()
   while scanner.next((edit cursor) => play(edit cursor, turns[cursor.start])) is some(token) {
-    invariant scanner.source == source and tokens.size <= scanner.offset
     invariant every done in tokens {
       done.span.start < source.size and follows(done, turns[done.span.start], source)
     }
 
+    // The scanner's stack is the plain one after every token, and not only at the end.
     invariant scanner.open_modes == left_open(tokens, turns)
     decreases source.size - scanner.offset
 

@@ -43,7 +43,6 @@ internal fn Cursor.new(
 pub fn Cursor.is_at_end(self) -> Bool {
   claim result == (@peek() is none)
 
-  proof utf8_chars_size(@rest())
   @offset == @source.size
 }
 
@@ -130,6 +129,8 @@ pub fn Cursor.eat_while(edit self, accepts: fn(Char) -> Bool) -> Str {
   var rest = @rest(), end = @offset
   while rest.next_char() is some(char) and accepts(char) {
     invariant @offset <= end and @source.is_boundary(end) and rest == @source[end..]
+
+    // Every character of the run so far has passed the test.
     invariant every seen: Char {
       if has_char(@source.bytes[@offset..end], seen) { accepts(seen) }
     }
@@ -287,9 +288,5 @@ proof fn one_more_char(text: Str, start: Int, end: Int) {
     == utf8_chars(text.bytes[start..end]) + [utf8_point(text.bytes[end..], 0)]
 
   utf8_part(text, start, end)
-  utf8_part(text, end, text.size)
-  utf8_rest(text.bytes[end..])
   utf8_chars_join(text.bytes[start..end], text.bytes[end..next])
-  prove text.bytes[start..next] == text.bytes[start..end] + text.bytes[end..next]
-  prove utf8_chars(text.bytes[end..next]) == [utf8_point(text.bytes[end..], 0)]
 }
