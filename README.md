@@ -68,17 +68,42 @@ A token has a `text`, a `span` and an `outcome`. `kind()` is none for an error t
 | Use modes | `mode()`, `depth()`, `push_mode(mode)`, and `pop_mode()`, which returns false if only the base mode is left |
 | Backtrack | `saved = cursor`, and later `cursor = saved` |
 
+Lookahead starts at the cursor, after whatever this token has consumed. A line starts the source and follows each LF, so a lone CR isn't a line break.
+
 ## Operator tables
 Build one with `Operators.of(entries)`, or with `new()` and `add(spelling, kind)`. An empty or repeated spelling is refused. `longest_match(text)` finds the longest entry that a text starts with, and `get(spelling)` finds an exact one. Look up a keyword by `get` on a whole word, since the longest match in `iffy` would be `if`. A lookup goes through the entries that share a first byte, which suits operators and keywords, but not a dictionary.
 
 ## What's proved
+**Scanning**
 - Every token covers at least one whole character, the spans tile the source, and joining the tokens' text gives it back. `scan` ends without a panic, if each call of the recognizer does.
-- A token is an error exactly when the recognizer failed or consumed nothing. It covers what the table above says, and an error leaves the modes as they were.
+- From `scan` and from a Scanner, each token has the outcome and covers the text that the table above says.
+- `scan`'s `unclosed`, like a Scanner's `open_modes`, is exactly what a plain stack would hold after the good tokens' pushes and pops. Each mode has the span of the token that pushed it, and an error changes none of them.
+- `is_clean()` is true exactly when no token failed or stalled and no mode is unclosed. `is_error()` and `kind()` agree with a token's outcome.
+- `next` and `peek` call the recognizer at the scanner's place, and in its innermost mode.
 - `peek` returns what `next` would, given the same answer from the recognizer. It can't change the scanner, since it only has read access.
-- After a good token, a scanner's open modes are those of a plain stack that made the same pushes and pops.
+
+**The cursor**
+- `peek`, `is_at`, `is_at_end` and `rest` see the text from the cursor on, and `lexeme` is the token so far. `is_at_line_start` is true exactly where a `LineIndex` gives column 1.
+- Each `eat` method consumes exactly what it matched, and changes nothing else. `eat_while` and `eat_run` stop at the first character that doesn't pass, and `eat_until` at the first place where its text comes, or else they stop at the end.
+- `push_mode`, `pop_mode`, `mode` and `depth` behave as a stack, and don't move the cursor.
+
+**Tables and positions**
 - A table holds exactly the entries that were added, refuses only empty and repeated spellings, and picks the longest match, in whatever order they were added. `eat_operator` consumes just that match.
 - A `LineIndex` gives the line and column that counting from the start would.
 
-These are proved for the types in proved.stet and the demos. The first three use a stand-in recognizer that may leave any cursor, and return or fail as it likes.
+### Where the proofs stop
+The proofs are for the types in proved.stet and the demos, and the laws in proved.stet use Ints for modes and kinds. Those laws use two stand-ins for your recognizer:
+- One may leave any cursor at all, even one on another source, and return or fail as it likes. It covers the tiling, that `scan` ends, a Scanner's outcomes, and `peek`.
+- The other may consume any whole characters, make any pushes and pops, and return or fail, differently at each offset. It covers the open modes, and the outcomes that `scan` hands on.
 
-The rest is only tested: what the cursor's other helpers see and consume, which span an open mode carries, `is_clean`, and that `scan` hands on the scanner's outcomes and open modes. tests/model.tests compares scans with a plain model, and test/large.stet scans millions of tokens and two million nested modes. That an offset given to `position` is between two characters of the source is checked at run time.
+What `eat_if` and `eat_while` accept is proved for any test that has no state or effects.
+
+### Only tested
+- That `scan` calls the recognizer just once for each token, and that `eat_if` and `eat_while` ask their test just once about each character.
+- Backtracking, which of the two errors a table gives, and the text of errors and positions.
+- Speed: test/large.stet scans millions of tokens and two million nested modes.
+- The demos, and the example above, which test/import.sh runs in a new project after `stet add`.
+
+tests/model.tests also compares scans with a plain model, and tests/cursor.tests compares the cursor with a list of characters.
+
+That an offset given to `position` is between two characters of the source is checked at run time.
