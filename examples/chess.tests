@@ -18,3 +18,8 @@ test "reading carries on after each mistake" {
 test "removing judgments leaves comments and mistakes as they were" {
   expect without_judgments("1. e4!? \{why?} e9?? (é") == "1. e4 \{why?} e9 (é"
 }
+
+test "a move that a tag or a comment mentions isn't played" {
+  aside = each(`[Event "Club [A] e4 theme"]`, "; or e4", "% or e4")
+  expect read_game("{aside}\n1. d4 d5") == Game { moves: ["d4", "d5"] }
+}
