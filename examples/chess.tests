@@ -23,3 +23,15 @@ test "a move that a tag or a comment mentions isn't played" {
   aside = each(`[Event "Club [A] e4 theme"]`, "; or e4", "% or e4")
   expect read_game("{aside}\n1. d4 d5") == Game { moves: ["d4", "d5"] }
 }
+
+// Each of these means something in a game, or might seem to end a tag or a comment.
+const remarks = `e4 ? [ ] " \ { } ( ) ; % é`.words().map(word => "{word}")
+
+test "nothing that a tag or a comment says is taken for part of the game" (picks: List<u8>) {
+  words = picks.map(pick => remarks[Int(pick) % remarks.size]).join("")
+  escaped = words.replace("\\", "\\\\").replace("\"", "\\\"")
+  aside = each("[Event \"{escaped}\"]", "\{{words.replace("}", "")}}", ";{words}\n", "\n%{words}\n")
+  source = "{aside}1. d4 {aside} d5"
+  expect read_game(source) == Game { moves: ["d4", "d5"] }
+  expect without_judgments(source) == source
+}
