@@ -30,8 +30,13 @@ const digits = ascii_set("0123456789")
 
 fn recognize(edit cursor: Cursor<Mode>) -> Kind fails Problem {
   if cursor.eat_run(spaces) != "" { return :space }
-  if cursor.eat("[") { return through(edit cursor, "]", :tag) }
+  if cursor.eat("[") { return rest_of_tag(edit cursor) }
   if cursor.eat("\{") { return through(edit cursor, "}", :comment) }
+  if cursor.eat(";") or (cursor.is_at_line_start() and cursor.eat("%")) {
+    _ = cursor.eat_until("\n")
+    return :comment
+  }
+
   if cursor.eat(")") {
     return if cursor.pop_mode() { :close } else { fail :unopened }
   }
@@ -44,6 +49,23 @@ fn recognize(edit cursor: Cursor<Mode>) -> Kind fails Problem {
   kind = cursor.eat_operator(fixed) else number_or_move(edit cursor)
   if kind == :move { _ = cursor.eat_if(char => char is '+' | '#') }
   kind
+}
+
+// A tag's value is in quotes, and may hold a ] that doesn't end the tag.
+fn rest_of_tag(edit cursor: Cursor<Mode>) -> Kind fails Problem {
+  _ = cursor.eat_while(char => char is not '"' | ']')
+  if cursor.eat("\"") { rest_of_string(edit cursor) }
+  through(edit cursor, "]", :tag)
+}
+
+// A string has to end on its own line, so a missing quote doesn't swallow the game.
+fn rest_of_string(edit cursor: Cursor<Mode>) fails Problem {
+  while cursor.eat_if(char => char != '\n') is some(char) {
+    if char == '"' { return }
+    if char == '\\' { _ = cursor.eat_if(next => next is '"' | '\\') }
+  }
+
+  fail :unclosed
 }
 
 fn through(edit cursor: Cursor<Mode>, closer: Str, kind: Kind) -> Kind fails Problem {

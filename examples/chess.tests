@@ -35,3 +35,12 @@ test "nothing that a tag or a comment says is taken for part of the game" (picks
   expect read_game(source) == Game { moves: ["d4", "d5"] }
   expect without_judgments(source) == source
 }
+
+test "a tag that lacks its closing quote costs only its own line" {
+  game = read_game("[Event \"oops]\n[Site \"here\"]\n1. e4")
+  expect game == Game { moves: ["e4"], problems: [`1:1 unclosed: [Event "oops]`] }
+}
+
+test "a percent sign begins a comment only at the start of a line" {
+  expect read_game("1. e4 % e5") == Game { moves: ["e4", "e5"], problems: ["1:7 not_a_move: %"] }
+}
