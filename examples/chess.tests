@@ -44,3 +44,8 @@ test "a tag that lacks its closing quote costs only its own line" {
 test "a percent sign begins a comment only at the start of a line" {
   expect read_game("1. e4 % e5") == Game { moves: ["e4", "e5"], problems: ["1:7 not_a_move: %"] }
 }
+
+test "a mistyped move is reported, and isn't read as the move that it begins with" {
+  word = each("e10", "e44", "Nf33", "Be4st", "O-O-O-O")
+  expect read_game("1. {word} e5") == Game { moves: ["e5"], problems: ["1:4 not_a_move: {word}"] }
+}
