@@ -49,3 +49,12 @@ test "a mistyped move is reported, and isn't read as the move that it begins wit
   word = each("e10", "e44", "Nf33", "Be4st", "O-O-O-O")
   expect read_game("1. {word} e5") == Game { moves: ["e5"], problems: ["1:4 not_a_move: {word}"] }
 }
+
+const move_parts = "e4 N b 3 x =Q O-O -O z".words().map(word => "{word}")
+
+test "a word is one move or one problem, and is never read in pieces" (picks: List<u8>) {
+  ending = picks.first_items(4).map(pick => move_parts[Int(pick) % move_parts.size]).join("")
+  word = "{each("e4", "N", "O-O", "z")}{ending}"
+  game = read_game("1. {word}")
+  expect game == Game { moves: [word] } or game == Game { problems: ["1:4 not_a_move: {word}"] }
+}
