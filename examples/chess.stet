@@ -47,8 +47,12 @@ fn recognize(edit cursor: Cursor<Mode>) -> Kind fails Problem {
   }
 
   kind = cursor.eat_operator(fixed) else number_or_move(edit cursor)
-  if kind == :move { _ = cursor.eat_if(char => char is '+' | '#') }
-  kind
+  if kind != :move { return kind }
+
+  // A move is a whole word, so e10 isn't e1 and then a move number.
+  if cursor.eat_while(is_word_char) != "" { fail :not_a_move }
+  _ = cursor.eat_if(char => char is '+' | '#')
+  :move
 }
 
 // A tag's value is in quotes, and may hold a ] that doesn't end the tag.
@@ -104,7 +108,7 @@ fn eat_square(edit cursor: Cursor<Mode>) -> Bool {
   cursor.eat_if(is_file) is not none and cursor.eat_if(is_rank) is not none
 }
 
-fn is_word_char(char: Char) -> Bool { char is 'a'..='z' | 'A'..='Z' | '0'..='9' }
+fn is_word_char(char: Char) -> Bool { char is 'a'..='z' | 'A'..='Z' | '0'..='9' | '-' | '=' }
 fn is_file(char: Char) -> Bool { char is 'a'..='h' }
 fn is_rank(char: Char) -> Bool { char is '1'..='8' }
 
