@@ -79,7 +79,7 @@ Build one with `Operators.of(entries)`, or with `new()` and `add(spelling, kind)
 - From `scan` and from a Scanner, each token has the outcome and covers the text that the table above says.
 - `scan`'s `unclosed`, like a Scanner's `open_modes`, is exactly what a plain stack would hold after the good tokens' pushes and pops. Each mode has the span of the token that pushed it, and an error changes none of them.
 - `is_clean()` is true exactly when no token failed or stalled and no mode is unclosed. `is_error()` and `kind()` agree with a token's outcome.
-- `next` and `peek` call the recognizer at the scanner's place, and in its innermost mode.
+- `next` and `peek` call the recognizer at the scanner's place, and in its innermost mode. As it pops, it finds each of the scanner's other modes in turn, and then the base mode.
 - `peek` returns what `next` would, given the same answer from the recognizer. It can't change the scanner, since it only has read access.
 
 **The cursor**

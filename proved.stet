@@ -58,10 +58,11 @@ pub fn peek_shows_next(scanner: Scanner<Int>, reply: Reply) -> Bool {
   peeked == ahead.next((edit cursor) => give(edit cursor, reply))
 }
 
-// What a recognizer finds when it's called.
+// What a recognizer finds when it's called, and once it has closed some modes.
 pub data View { source: Text, start: Size, offset: Size, mode: Int, depth: Int }
 
-fn report_view(edit cursor: Cursor<Int>) -> Int fails View {
+fn report_view(edit cursor: Cursor<Int>, pops: Size) -> Int fails View {
+  close_modes(edit cursor, pops)
   fail View {
     source: cursor.source,
     start: cursor.start,
@@ -71,21 +72,38 @@ fn report_view(edit cursor: Cursor<Int>) -> Int fails View {
   }
 }
 
+fn close_modes(edit cursor: Cursor<Int>, pops: Size) {
+  spec before = (old cursor).modes()
+
+  claim cursor.is_in_place_of(old cursor)
+  claim cursor.modes() == before[..max(before.size - pops, 0)]
+
+  for done in 0..pops {
+    invariant cursor.is_in_place_of(old cursor)
+    invariant cursor.modes() == before[..max(before.size - done, 0)]
+
+    _ = cursor.pop_mode()
+  }
+}
+
 // Both `peek` and `next` call their recognizer at the scanner's place, and in its innermost mode.
-pub fn recognizers_start_at_the_scanner(scanner: Scanner<Int>) -> Bool {
+// Under that it finds each of the scanner's other modes in turn, and then the base mode.
+pub fn recognizers_start_at_the_scanner(scanner: Scanner<Int>, pops: Size) -> Bool {
   require not scanner.is_at_end()
   claim result
 
+  depth = max(scanner.open_modes.size - pops, 0)
   expected = Outcome<Int, View>.failed(View {
     source: scanner.source,
     start: scanner.offset,
     offset: scanner.offset,
-    mode: scanner.open_modes.last()?.mode else scanner.base_mode,
-    depth: scanner.open_modes.size,
+    mode: if depth == 0 { scanner.base_mode } else { scanner.open_modes[depth - 1].mode },
+    depth,
   })
 
   var ahead = copy scanner
-  scanner.peek(report_view)?.outcome == expected and ahead.next(report_view)?.outcome == expected
+  scanner.peek((edit cursor) => report_view(edit cursor, pops))?.outcome == expected
+    and ahead.next((edit cursor) => report_view(edit cursor, pops))?.outcome == expected
 }
 
 pub type Move = push(Int) | pop
