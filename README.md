@@ -70,6 +70,8 @@ A token has a `text`, a `span` and an `outcome`. `kind()` is none for an error t
 
 Lookahead starts at the cursor, after whatever this token has consumed. A line starts the source and follows each LF, so a lone CR isn't a line break.
 
+If your modes hold a Text or bytes, Stet won't let you keep what `rest()`, `lexeme()`, `mode()` or a Scanner's `peek` returned once the cursor or scanner changes. It suggests `copy`, which suits a lexeme or a mode, but **`copy cursor.rest()` makes a scan quadratic.** Slice the source instead, as in `cursor.source[cursor.offset..]`. In place of a peeked token, keep the one that `next` returns. tests/text_modes.tests reads heredocs that way.
+
 ## Operator tables
 Build one with `Operators.of(entries)`, or with `new()` and `add(spelling, kind)`. An empty or repeated spelling is refused. `longest_match(text)` finds the longest entry that a text starts with, and `get(spelling)` finds an exact one. Look up a keyword by `get` on a whole word, since the longest match in `iffy` would be `if`. A lookup goes through the entries that share a first byte, which suits operators and keywords, but not a dictionary.
 
