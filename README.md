@@ -43,7 +43,7 @@ unclosed at byte 0
 There are two longer demos, which `stet run FILE` runs. examples/template.stet scans expressions nested inside strings, and examples/chess.stet reads game notation.
 
 ## Scanning
-`scan(source, base_mode, recognize)` returns all the `tokens`, and the modes that were left `unclosed`, outermost first, each with the span of the token that opened it. `is_clean()` says that there are no errors and no such modes. To take one token at a time, make a `Scanner.new(source, base_mode)`, call its `next(recognize)` or `peek(recognize)`, and read its `open_modes` at the end. To look further ahead, scan with a copy of it.
+`scan(source, base_mode, recognize)` returns all the `tokens`, and the modes that were left `unclosed`, outermost first, each with the span of the token that opened it. `is_clean()` says that there are no errors and no such modes. To take one token at a time, make a `Scanner.new(source, base_mode)`, call its `next(recognize)` or `peek(recognize)`, and read its `open_modes` at the end. To look further ahead, copy it once and keep the copy in front. Each copy takes time for every open mode, so making one for each token is quadratic on deeply nested input.
 
 A token has a `text`, a `span` and an `outcome`. `kind()` is none for an error token, and `is_error()` is true.
 
@@ -69,6 +69,8 @@ A token has a `text`, a `span` and an `outcome`. `kind()` is none for an error t
 | Backtrack | `saved = cursor`, and later `cursor = saved` |
 
 Lookahead starts at the cursor, after whatever this token has consumed. A line starts the source and follows each LF, so a lone CR isn't a line break.
+
+`peek(ahead)` counts from the cursor each time, so a loop over `ahead` is quadratic. To look past a run of any length, eat it from a copy of the cursor.
 
 If your modes hold a Text or bytes, Stet won't let you keep what `rest()`, `lexeme()`, `mode()` or a Scanner's `peek` returned once the cursor or scanner changes. It suggests `copy`, which suits a lexeme or a mode, but **`copy cursor.rest()` makes a scan quadratic.** Slice the source instead, as in `cursor.source[cursor.offset..]`. In place of a peeked token, keep the one that `next` returns. tests/text_modes.tests reads heredocs that way.
 
@@ -103,7 +105,7 @@ What `eat_if` and `eat_while` accept is proved for any test that has no state or
 ### Only tested
 - That `scan` calls the recognizer just once for each token, and that `eat_if` and `eat_while` ask their test just once about each character.
 - Backtracking, which of the two errors a table gives, and the text of errors and positions.
-- Speed: test/large.stet scans millions of tokens and two million nested modes.
+- Speed: test/large.stet scans millions of tokens and two million nested modes, and looks ahead in the two ways advised above.
 - The demos, and the example above, which test/import.sh runs in a new project after `stet add`.
 
 tests/model.tests also compares scans with a plain model, and tests/cursor.tests compares the cursor with a list of characters.

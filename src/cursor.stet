@@ -22,7 +22,7 @@ pub type Cursor<Mode: Owned> {
   pub readonly offset: Size,
 
   // The stack of modes is `base`, then `kept`, then `pushed`. The first two are borrowed from the
-  // scanner, so that making, copying or abandoning a cursor costs the same at any depth.
+  // scanner, so that copying a cursor copies only the modes that this token has pushed.
   base: read Mode,
   internal readonly kept: [OpenMode<Mode>],
   internal pushed: List<Mode>,
@@ -67,7 +67,8 @@ pub fn Cursor.rest(self) -> Str {
   @source[@offset..]
 }
 
-// Returns the next character, or the one that's `ahead` characters after it.
+// Returns the next character, or the one that's `ahead` characters after it. It steps over those
+// in between on each call, so to look past a long run, eat it from a copy of the cursor.
 pub fn Cursor.peek(self, ahead: Size = 0) -> Char? {
   claim is_char_at(result, @source.bytes[@offset..], ahead)
 

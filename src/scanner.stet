@@ -7,6 +7,7 @@ import ./span { Span }
 import ./token { Outcome, Token }
 
 // A place between two tokens. A copy is independent, so it can look any number of tokens ahead.
+// Making one copies every open mode.
 pub type Scanner<Mode: Owned> {
   pub readonly source: Str,
   // The byte offset at which the next token starts.

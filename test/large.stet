@@ -1,6 +1,6 @@
 // Scans large and hostile sources with the template lexer. Any step that took more than linear time
 // would keep this from finishing.
-import lexkit { LineIndex }
+import lexkit { Cursor, LineIndex, Scanner }
 import ../examples/template
 
 data WrongScan { name: Text }
@@ -22,10 +22,39 @@ fn check(name: Str, source: Str, tokens: Int, errors: Int, unclosed: Int) {
   if joined != source or counts != (tokens, errors, unclosed) { fail WrongScan { name } }
 }
 
+// Keeps a copy of the scanner one token in front, as README.md advises.
+fn check_scanner_lookahead(source: Str) {
+  var scanner = Scanner.new(source, template.Mode.text)
+  var ahead = copy scanner
+  _ = ahead.next(template.recognize)
+  while scanner.next(template.recognize) is not none {
+    if ahead.next(template.recognize) != scanner.peek(template.recognize) {
+      fail WrongScan { name: "scanner lookahead" }
+    }
+  }
+}
+
+// Reads spaces, or else one character and says whether ( is next. A copy looks past any spaces.
+fn is_call(edit cursor: Cursor<()>) -> Bool fails template.Problem {
+  if cursor.eat_run(" ") != "" { return false }
+  _ = cursor.eat_char()
+  var ahead = copy cursor
+  _ = ahead.eat_run(" ")
+  ahead.is_at("(")
+}
+
+fn check_cursor_lookahead(spaces: Size) {
+  source = "f{" ".repeat(spaces)}("
+  outcomes = lexkit.scan(source, (), is_call).tokens.map(token => token.outcome)
+  if outcomes != [:ok(true), :ok(false), :ok(false)] { fail WrongScan { name: "cursor lookahead" } }
+}
+
 fn main() {
   n = 1_000_000
   check("ordinary", `Hi {{ user.name || "guest" }}`.repeat(n / 2), 14 * n / 2, 0, 0)
   check("deep", `{{"`.repeat(n) + `"}}`.repeat(n), 4 * n, 0, 0)
   check("errors at depth", `{{"`.repeat(n) + "\{\{" + "§".repeat(n), 3 * n + 1, n, 2 * n + 1)
   check("unclosed comments", "\{\{" + "/* ".repeat(n), 2, 1, 1)
+  check_scanner_lookahead(`{{"`.repeat(n))
+  check_cursor_lookahead(n)
 }
