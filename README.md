@@ -40,7 +40,7 @@ fn main() {
 unclosed at byte 0
 ```
 
-There are two longer demos, which `stet run FILE` runs. examples/template.stet scans expressions nested inside strings, and examples/chess.stet reads game notation.
+There are two longer demos, which `stet run FILE` runs. examples/template.stet scans expressions nested inside strings, and examples/chess.stet reads game notation (most of PGN, but not marks such as `$1`).
 
 ## Scanning
 `scan(source, base_mode, recognize)` returns all the `tokens`, and the modes that were left `unclosed`, outermost first, each with the span of the token that opened it. `is_clean()` says that there are no errors and no such modes. To take one token at a time, make a `Scanner.new(source, base_mode)`, call its `next(recognize)` or `peek(recognize)`, and read its `open_modes` at the end. To look further ahead, copy it once and keep the copy in front. Each copy takes time for every open mode, so making one for each token is quadratic on deeply nested input.
