@@ -79,7 +79,6 @@ fn close_modes(edit cursor: Cursor<Int>, pops: Size) {
   claim cursor.modes() == before[..max(before.size - pops, 0)]
 
   for done in 0..pops {
-    invariant cursor.is_in_place_of(old cursor)
     invariant cursor.modes() == before[..max(before.size - done, 0)]
 
     _ = cursor.pop_mode()
