@@ -50,9 +50,10 @@ A token has a `text`, a `span` and an `outcome`. `kind()` is none for an error t
 | Your recognizer | The outcome | The token covers | Its changes of mode |
 |-|-|-|-|
 | consumes text and returns a kind | `:ok(kind)` | what it consumed | apply |
-| fails | `:failed(problem)` | what it consumed, or else one character | are dropped |
+| fails | `:failed(problem)` | what it consumed, or else one character | apply |
 | returns a kind but consumes nothing | `:stalled` | one character | are dropped |
 
+- **A failure keeps its pops and pushes,** whether or not it consumed anything. A mode that it pushed has the error token's span. To fail with the modes untouched, restore a saved cursor first.
 - **Neighbouring errors don't merge,** so each keeps its own problem. To get one error for a run of junk, consume the run and then fail.
 - **Nothing is skipped.** Give whitespace and comments kinds of their own.
 - **Spans count bytes** from 0, and `end` is exclusive. `LineIndex.new(source).position(offset)` gives a line and a column in constant time. Both count from 1, lines end at LF, and a column is one Char.
@@ -81,7 +82,7 @@ Build one with `Operators.of(entries)`, or with `new()` and `add(spelling, kind)
 **Scanning**
 - Every token covers at least one whole character, the spans tile the source, and joining the tokens' text gives it back. `scan` ends without a panic, if each call of the recognizer does.
 - From `scan` and from a Scanner, each token has the outcome and covers the text that the table above says.
-- `scan`'s `unclosed`, like a Scanner's `open_modes`, is exactly what a plain stack would hold after the good tokens' pushes and pops. Each mode has the span of the token that pushed it, and an error changes none of them.
+- `scan`'s `unclosed`, like a Scanner's `open_modes`, is exactly what a plain stack would hold after the pushes and pops of the good tokens and the failures. Each mode has the span of the token that pushed it, and a stalled token changes none of them.
 - `is_clean()` is true exactly when no token failed or stalled and no mode is unclosed. `is_error()` and `kind()` agree with a token's outcome.
 - `next` and `peek` call the recognizer at the scanner's place, and in its innermost mode. As it pops, it finds each of the scanner's other modes in turn, and then the base mode.
 - `peek` returns what `next` would, given the same answer from the recognizer. It can't change the scanner, since it only has read access.

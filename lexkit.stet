@@ -53,8 +53,8 @@ pub fn scan<Mode: Owned + Copy, Kind: Owned, Problem: Owned>(
 
   claim end_of(result.tokens) == source.size
 
-  // An unclosed mode is never blamed on an error, or on a place that isn't a token.
-  claim every open in result.unclosed { has_good_token(result.tokens, open.opened_by) }
+  // An unclosed mode is never blamed on a stalled token, or on a place that isn't a token.
+  claim every open in result.unclosed { has_unstalled_token(result.tokens, open.opened_by) }
 
   var scanner = Scanner.new(source, base_mode), tokens = List<Token<Kind, Problem>>()
   while scanner.next(recognize) is some(token) {
@@ -66,8 +66,8 @@ pub fn scan<Mode: Owned + Copy, Kind: Owned, Problem: Owned>(
       done.is_piece_of(source) and done.span.start == end_of(tokens[..i])
     }
 
-    // Only a good token opens a mode, and a mode keeps its span for as long as it's open.
-    invariant every open in scanner.open_modes { has_good_token(tokens, open.opened_by) }
+    // A stalled token opens no mode, and a mode keeps its span for as long as it's open.
+    invariant every open in scanner.open_modes { has_unstalled_token(tokens, open.opened_by) }
     decreases source.size - scanner.offset
 
     tokens.push(token)
@@ -81,10 +81,10 @@ pub spec fn end_of<Kind: Owned, Problem: Owned>(tokens: [Token<Kind, Problem>]) 
   if tokens.size == 0 { 0 } else { tokens[tokens.size - 1].span.end }
 }
 
-// Whether one of these tokens has exactly this span, and isn't an error.
-pub spec fn has_good_token<Kind: Owned, Problem: Owned>(
+// Whether one of these tokens has exactly this span, and isn't stalled.
+pub spec fn has_unstalled_token<Kind: Owned, Problem: Owned>(
   tokens: [Token<Kind, Problem>],
   span: Span,
 ) -> Bool {
-  any token in tokens { token.span == span and token.outcome is :ok(_) }
+  any token in tokens { token.span == span and token.outcome is not :stalled }
 }

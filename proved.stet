@@ -119,14 +119,17 @@ fn play(edit cursor: Cursor<Int>, turn: Turn) -> Int fails Refused {
 }
 
 fn make_moves(edit cursor: Cursor<Int>, moves: [Move]) {
-  spec span = Span { start: old cursor.start, end: old cursor.offset }
-
   claim cursor.offset == old cursor.offset and cursor.is_built_on(old cursor)
-  claim cursor.open_modes(span) == stack_after((old cursor).open_modes(span), moves, span)
+
+  // This is for any span, since a failure's token can cover a character that it didn't consume.
+  claim every span: Span {
+    cursor.open_modes(span) == stack_after((old cursor).open_modes(span), moves, span)
+  }
 
   for done, move in moves {
-    invariant cursor.open_modes(span)
-      == stack_after((old cursor).open_modes(span), moves[..done], span)
+    invariant every span: Span {
+      cursor.open_modes(span) == stack_after((old cursor).open_modes(span), moves[..done], span)
+    }
 
     match move {
       :push(mode) => cursor.push_mode(mode)
@@ -135,8 +138,8 @@ fn make_moves(edit cursor: Cursor<Int>, moves: [Move]) {
   }
 }
 
-// After a good token, the modes that are open are those of a plain stack that made the same moves,
-// and each has the span of the token that pushed it. An error leaves them as they were.
+// After a good token or a failure, the modes that are open are those of a plain stack that made the
+// same moves, and each has the span of the token that pushed it. A stalled token changes none.
 pub fn modes_are_a_stack(edit scanner: Scanner<Int>, turn: Turn) -> Token<Int, Refused>? {
   require not scanner.is_at_end()
   claim result is some(token) and follows(token, turn, scanner.source)
@@ -217,7 +220,7 @@ spec fn open_after(
   token: Token<Int, Refused>,
   turn: Turn,
 ) -> [OpenMode<Int>] {
-  if token.outcome is :ok(_) { stack_after(open, turn.moves, token.span) } else { open }
+  if token.outcome is :stalled { open } else { stack_after(open, turn.moves, token.span) }
 }
 
 spec fn stack_after(start: [OpenMode<Int>], moves: [Move], opened_by: Span) -> [OpenMode<Int>] {

@@ -38,8 +38,9 @@ pub fn Scanner.is_at_end(self) -> Bool { @offset == @source.size }
 
 // Calls `recognize` once and returns the token, or returns none at the end without calling it.
 //
-// If it fails or consumes nothing, the token is an error, and the modes stay as they were. An error
-// covers what was consumed, or one character if nothing was.
+// If it fails or consumes nothing, the token is an error, which covers what was consumed, or one
+// character if nothing was. The modes are as it left them, even if it failed. But if it returns a
+// kind and consumes nothing, the token is stalled, and the modes stay as they were.
 pub fn Scanner.next<Mode: Owned, Kind: Owned, Problem: Owned>(
   edit self,
   recognize: fn(edit Cursor<Mode>) -> Kind fails Problem,
@@ -53,7 +54,10 @@ pub fn Scanner.next<Mode: Owned, Kind: Owned, Problem: Owned>(
     identical(self, old self)
   }
 
-  claim if result is some(token) and token.is_error() { identical(@open_modes, old @open_modes) }
+  claim if result is some(token) and token.outcome is :stalled {
+    identical(@open_modes, old @open_modes)
+  }
+
   claim if result is some(token) {
     every i, open in @open_modes {
       open.opened_by == token.span or identical((old @open_modes).get(i), some(open))
@@ -93,16 +97,12 @@ fn Scanner.plan<Mode: Owned, Kind: Owned, Problem: Owned>(
 
   // A recognizer can assign to its cursor, so this doesn't assume that it's still on this source.
   has_advanced = cursor.offset > @offset and @source.is_boundary(cursor.offset)
-  if not has_advanced {
-    error = if outcome is :ok(_) { :stalled } else { outcome }
-    return Step { outcome: error, end: @end_of_char(), kept: @open_modes.size }
+  end = if has_advanced { cursor.offset } else { @end_of_char() }
+  if outcome is :ok(_) and not has_advanced {
+    return Step { outcome: :stalled, end, kept: @open_modes.size }
   }
 
-  if outcome is not :ok(_) {
-    return Step { outcome, end: cursor.offset, kept: @open_modes.size }
-  }
-
-  Step { outcome, end: cursor.offset, kept: cursor.kept.size, pushed: take cursor.pushed }
+  Step { outcome, end, kept: cursor.kept.size, pushed: take cursor.pushed }
 }
 
 fn Scanner.end_of_char(self) -> Size {

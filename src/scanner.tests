@@ -69,14 +69,24 @@ test "consuming nothing is an error that covers one character" {
   expect token == Token { outcome: :stalled, text: "é", span: span(0, 2) }
 }
 
-test "an error token leaves the modes as they were" {
-  (should_eat, should_fail) = each((false, false), (false, true), (true, true))
+test "a stalled token leaves the modes as they were" {
   var scanner = Scanner<Mode>.new("(a", :top)
   _ = scanner.next(brackets)
-  expect (try scanner.next(
-    (edit cursor) => unsettle(edit cursor, should_eat, should_fail)
-  )).is_error()
+  token = scanner.next((edit cursor) => unsettle(edit cursor, false, false))
+  expect token == Token { outcome: :stalled, text: "a", span: span(1, 2) }
   expect scanner.open_modes == [OpenMode { mode: :round, opened_by: span(0, 1) }]
+}
+
+test "a failure keeps its changes of mode, whether or not it consumed anything" {
+  should_eat = each(false, true)
+  var scanner = Scanner<Mode>.new("((é", :top)
+  for _ in 0..2 { _ = scanner.next(brackets) }
+  token = scanner.next((edit cursor) => unsettle(edit cursor, should_eat, true))
+  expect token == Token { outcome: :failed(:unknown), text: "é", span: span(2, 4) }
+  expect scanner.open_modes == [
+    OpenMode { mode: :round, opened_by: span(0, 1) },
+    OpenMode { mode: :square, opened_by: span(2, 4) },
+  ]
 }
 
 test "one token can close a mode and open another" {

@@ -45,6 +45,7 @@ fn model(source: Str, turns: [Turn]) -> (List<Piece>, List<OpenMode<u8>>) {
     mode = changed.last()?.mode else 0
     if turn.should_fail {
       pieces.push(Piece { outcome: :failed(Refused { mode }), text, span })
+      open = changed
     } else if eaten == 0 {
       pieces.push(Piece { outcome: :stalled, text, span })
     } else {
