@@ -83,7 +83,8 @@ Build one with `Operators.of(entries)`, or with `new()` and `add(spelling, kind)
 - Every token covers at least one whole character, the spans tile the source, and joining the tokens' text gives it back. `scan` ends without a panic, if each call of the recognizer does.
 - From `scan` and from a Scanner, each token has the outcome and covers the text that the table above says.
 - `scan`'s `unclosed`, like a Scanner's `open_modes`, is exactly what a plain stack would hold after the pushes and pops of the good tokens and the failures. Each mode has the span of the token that pushed it, and a stalled token changes none of them.
-- `is_clean()` is true exactly when no token failed or stalled and no mode is unclosed. `is_error()` and `kind()` agree with a token's outcome.
+- After a failure, the next call starts in the mode, and at the depth, that the failing one ended in.
+- `is_clean()` is true exactly when no token failed or stalled and no mode is unclosed, so a failure that closes the last mode still counts. `is_error()` and `kind()` agree with a token's outcome.
 - `next` and `peek` call the recognizer at the scanner's place, and in its innermost mode. As it pops, it finds each of the scanner's other modes in turn, and then the base mode.
 - `peek` returns what `next` would, given the same answer from the recognizer. It can't change the scanner, since it only has read access.
 

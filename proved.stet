@@ -232,6 +232,37 @@ spec fn stack_after(start: [OpenMode<Int>], moves: [Move], opened_by: Span) -> [
   }
 }
 
+// Plays a turn as a failure, which says where it left the cursor.
+fn fail_with_view(edit cursor: Cursor<Int>, turn: Turn) -> Int fails View {
+  _ = cursor.eat_bytes(turn.size)
+  make_moves(edit cursor, turn.moves)
+  report_view(edit cursor, 0)
+}
+
+// The text after a failure is never read in a mode that the recognizer had left. The next call
+// starts in the mode, and at the depth, that the failing one ended in.
+pub fn scanning_resumes_where_a_failure_ended(edit scanner: Scanner<Int>, turn: Turn) -> Bool {
+  require not scanner.is_at_end()
+  claim result
+
+  failure = scanner.next((edit cursor) => fail_with_view(edit cursor, turn))?.outcome
+  some(:failed(left)) = failure else return false
+  if scanner.is_at_end() { return true }
+  scanner.peek((edit cursor) => report_view(edit cursor, 0))?.outcome is some(:failed(found))
+    and found.mode == left.mode
+    and found.depth == left.depth
+}
+
+// Recovering never hides a mistake. If a call failed, the scan isn't clean, whatever became of the
+// modes.
+pub fn failures_are_never_clean(source: Str, turns: [Turn]) -> Bool {
+  require turns.size == source.size
+  claim result
+
+  scan = scan_reports_everything(source, 0, turns)
+  not scan.is_clean() or scan.tokens.all(token => not turns[token.span.start].should_fail)
+}
+
 // Two tables with the same entries give the same match, whatever order those were added in.
 pub fn order_is_ignored(a: [(Str, Int)], b: [(Str, Int)], text: Str) -> Bool {
   proved require is_permutation(a, b)
