@@ -1,7 +1,7 @@
 # Notes
 
 ## Open questions
-None.
+- Rule 11 has no clear meaning if a recognizer overwrites its cursor with one from another scan, as a nested scan can. That scan's open modes were pushed by none of this scan's tokens, so taking them would break rule 6. Here, as for a good token, a failure keeps at most as many of this scan's modes as that cursor kept of its own, and adds the ones that were pushed on it. Should that be refused instead?
 
 ## Rules that must always hold
 1. Scanning always advances: every token covers at least one whole character, whatever my recognizer does, even to the modes as it fails.

@@ -161,3 +161,28 @@ test "restoring a saved cursor before failing undoes a pop" {
   expect outline(scan) == [(:ok(:open), 0, 1), (:failed(:unexpected), 1, 2)]
   expect scan.unclosed == [opened(:bracket, 0, 1)]
 }
+
+// The stack that such a cursor borrowed isn't this scan's, so only its depth and its pushes count.
+test "a failure on another scan's cursor brings in none of that scan's open modes" {
+  var outer = Scanner<Mode>.new("((x", :top)
+  for _ in 0..2 {
+    _ = outer.next<Kind, Problem>((edit cursor) => if eat_bracket(edit cursor) {
+      :open
+    } else {
+      :name
+    })
+  }
+
+  _ = outer.next<Kind, Problem>((edit other) => {
+    other.push_mode(:skipping)
+    scan = lexkit.scan<Mode, Kind, Problem>("\"😀", :top, (edit cursor) => {
+      if cursor.is_at("\"") { return strings(edit cursor) }
+      cursor = copy other
+      fail Problem.unexpected
+    })
+
+    expect outline(scan) == [(:ok(:open), 0, 1), (:failed(:unexpected), 1, 5)]
+    expect scan.unclosed == [opened(:string, 0, 1), opened(:skipping, 1, 5)]
+    :name
+  })
+}
