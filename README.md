@@ -60,6 +60,41 @@ A token has a `text`, a `span` and an `outcome`. `kind()` is none for an error t
 - **The recognizer's own behaviour is yours.** If it panics or never returns, so does the scan. `peek` calls it too, so a closure that counts its calls will count those.
 - For a lexer without modes, use `Cursor<()>` and pass `()`. A recognizer that never fails still has to name a failure type, as in `-> Kind fails Problem`. Kinds and modes can't borrow, so use the token's `text`, or a Text.
 
+### Recovering from a missing quote
+If a string isn't closed on its line, pop its mode and fail. You get one error, and the next line is read as usual.
+
+```stet
+import local/lexkit { Cursor }
+
+type Kind = code | quote | text
+type Mode = top | string
+type Problem = unterminated
+
+fn in_string(edit cursor: Cursor<Mode>) -> Kind fails Problem {
+  if cursor.eat_while(char => char is not '"' | '\n') != "" { return :text }
+  _ = cursor.pop_mode()  // The string ends here, at a quote or a line break.
+  if cursor.eat("\"") { :quote } else { fail :unterminated }
+}
+
+fn recognize(edit cursor: Cursor<Mode>) -> Kind fails Problem {
+  if cursor.mode() == :string { return in_string(edit cursor) }
+  if cursor.eat_until("\"") != "" { return :code }
+  _ = cursor.eat("\"")
+  cursor.push_mode(:string)
+  :quote
+}
+
+fn main() {
+  scan = lexkit.scan("\"a\nb \"c\"", Mode.top, recognize)
+  Console.print(scan.tokens.map(token => "{token.outcome}").join(" "))
+}
+```
+```text
+ok(quote) ok(text) failed(unterminated) ok(code) ok(quote) ok(text) ok(quote)
+```
+
+The error token covers the line break. If the source ends inside a string, the recognizer isn't called again, so that string's mode is in `unclosed`.
+
 ## The cursor
 | To | Use |
 |-|-|
@@ -108,7 +143,7 @@ What `eat_if` and `eat_while` accept is proved for any test that has no state or
 - That `scan` calls the recognizer just once for each token, and that `eat_if` and `eat_while` ask their test just once about each character.
 - Backtracking, which of the two errors a table gives, and the text of errors and positions.
 - Speed: test/large.stet scans millions of tokens and two million nested modes, and looks ahead in the two ways advised above.
-- The demos, and the example above, which test/import.sh runs in a new project after `stet add`.
+- The demos, and the two examples above, which test/import.sh runs in a new project after `stet add`.
 
 tests/model.tests also compares scans with a plain model, and tests/cursor.tests compares the cursor with a list of characters.
 
