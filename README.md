@@ -142,7 +142,7 @@ What `eat_if` and `eat_while` accept is proved for any test that has no state or
 ### Only tested
 - That `scan` calls the recognizer just once for each token, and that `eat_if` and `eat_while` ask their test just once about each character.
 - Backtracking, which of the two errors a table gives, and the text of errors and positions.
-- Speed: test/large.stet scans millions of tokens and two million nested modes, and looks ahead in the two ways advised above.
+- Speed: test/large.stet scans millions of tokens and two million nested modes, has failures push and pop at that depth, and looks ahead in the two ways advised above.
 - The demos, and the two examples above, which test/import.sh runs in a new project after `stet add`.
 
 tests/model.tests also compares scans with a plain model, and tests/cursor.tests compares the cursor with a list of characters.

@@ -49,6 +49,19 @@ fn check_cursor_lookahead(spaces: Size) {
   if outcomes != [:ok(true), :ok(false), :ok(false)] { fail WrongScan { name: "cursor lookahead" } }
 }
 
+// Always fails, and consumes nothing. It opens a mode at ( and closes one anywhere else.
+fn fail_and_move(edit cursor: Cursor<()>) -> Bool fails template.Problem {
+  if cursor.is_at("(") { cursor.push_mode(()) } else { _ = cursor.pop_mode() }
+  fail :unexpected
+}
+
+fn check_failures_at_depth(pops: Size) {
+  source = "(".repeat(2 * pops) + ")".repeat(pops)
+  scan = lexkit.scan(source, (), fail_and_move)
+  counts = (scan.tokens.count(token => token.is_error()), scan.unclosed.size)
+  if counts != (3 * pops, pops) { fail WrongScan { name: "failures at depth" } }
+}
+
 fn main() {
   n = 1_000_000
   check("ordinary", `Hi {{ user.name || "guest" }}`.repeat(n / 2), 14 * n / 2, 0, 0)
@@ -57,4 +70,5 @@ fn main() {
   check("unclosed comments", "\{\{" + "/* ".repeat(n), 2, 1, 1)
   check_scanner_lookahead(`{{"`.repeat(n))
   check_cursor_lookahead(n)
+  check_failures_at_depth(n)
 }
