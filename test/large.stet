@@ -50,14 +50,14 @@ fn check_cursor_lookahead(spaces: Size) {
 }
 
 // Always fails, and consumes nothing. It opens a mode at ( and closes one anywhere else.
-fn fail_and_move(edit cursor: Cursor<()>) -> Bool fails template.Problem {
-  if cursor.is_at("(") { cursor.push_mode(()) } else { _ = cursor.pop_mode() }
+fn fail_and_move(edit cursor: Cursor<template.Mode>) -> Bool fails template.Problem {
+  if cursor.is_at("(") { cursor.push_mode(:string) } else { _ = cursor.pop_mode() }
   fail :unexpected
 }
 
 fn check_failures_at_depth(pops: Size) {
   source = "(".repeat(2 * pops) + ")".repeat(pops)
-  scan = lexkit.scan(source, (), fail_and_move)
+  scan = lexkit.scan(source, template.Mode.text, fail_and_move)
   counts = (scan.tokens.count(token => token.is_error()), scan.unclosed.size)
   if counts != (3 * pops, pops) { fail WrongScan { name: "failures at depth" } }
 }
