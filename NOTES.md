@@ -1,7 +1,7 @@
 # Notes
 
 ## Open questions
-- Rule 11 has no clear meaning if a recognizer overwrites its cursor with one from another scan, as a nested scan can. That scan's open modes were pushed by none of this scan's tokens, so taking them would break rule 6. Here, as for a good token, a failure keeps at most as many of this scan's modes as that cursor kept of its own, and adds the ones that were pushed on it. Should that be refused instead?
+None.
 
 ## Rules that must always hold
 1. Scanning always advances: every token covers at least one whole character, whatever my recognizer does, even to the modes as it fails.
@@ -14,4 +14,18 @@
 8. The cursor and `LineIndex` agree on where a line starts.
 9. A scan is never called clean if it has an error token of either sort, or an open mode. That's so even if a failure closed the last open mode.
 10. My recognizer sees the scanner's own stack of modes, all the way down to the base mode.
-11. After any token but a stalled one, the open modes are exactly those that my recognizer left, and each has the span of the token that pushed it. That includes a failure, whether or not it consumed anything. A stalled token changes none.
+11. After any token but a stalled one, the open modes are exactly those that my recognizer left, and each has the span of the token that pushed it. That includes a failure, whether or not it consumed anything. A stalled token changes none. The one exception is a cursor from another scan, below.
+12. A reader's list has every error token and unclosed mode of the whole source exactly once, whatever my parser skips, undoes or never reaches.
+13. That list is never empty after a complaint that I haven't undone, even one that was dropped.
+14. The tokens that I've taken from a reader, with their trivia, join to give the source up to my place, however I skip and go back.
+15. Looking ahead in a reader changes nothing.
+16. Looking, taking, marking, going back and showing don't slow down as the source gets longer or more deeply nested.
+
+## Other rules
+- A cursor from another scan isn't refused, if my recognizer overwrites its own with one. The token ends at that cursor's offset, if that's further on and between two characters of this source, and otherwise nothing was consumed. Unless the token is stalled, this scan keeps at most as many of its own modes as that cursor kept, and adds the ones that were pushed on it.
+- A reader has the tokens that a scan gives. An error token is never trivia, and the next token is the next that isn't trivia. If nothing is taken, I don't move.
+- A complaint has the next token's span, or an empty one at the source's end. It's dropped at an error token, at the end while a mode is unclosed, and where one already stands.
+- Going back to a mark drops the complaints made since. A later mark, or another reader's, may then be refused.
+- A skip takes every token through the one that closes the innermost mode that's open at my place, or else all that's left.
+- The list is ordered by where spans start. On a tie, the error token comes first, then modes from the outermost, then the complaint.
+- Showing a span gives its position and my message, its line cut to 40 characters on each side of its start, and a line of `^`.
