@@ -1,5 +1,6 @@
 // A toolkit for hand-written lexers. You write a recognizer, which reads one token from a Cursor
-// and returns its kind, and `scan` or a Scanner calls it until the source is used up.
+// and returns its kind, and `scan` or a Scanner calls it until the source is used up. A Reader
+// hands the tokens to a parser.
 
 pub module
 
@@ -8,6 +9,7 @@ must only panic explicitly
 import ./src/cursor
 import ./src/lines
 import ./src/operators
+import ./src/reader
 import ./src/scanner
 import ./src/span
 import ./src/token
@@ -23,6 +25,7 @@ pub type Operator<Kind: Owned> = operators.Operator<Kind>
 pub type OperatorError = operators.OperatorError
 pub type LineIndex = lines.LineIndex
 pub type Position = lines.Position
+pub type Reader<Mode: Owned, Kind: Owned, Problem: Owned> = reader.Reader<Mode, Kind, Problem>
 
 // A whole source, scanned.
 pub data Scan<Mode: Owned, Kind: Owned, Problem: Owned> {
