@@ -7,6 +7,7 @@ pub module
 must only panic explicitly
 
 import ./src/cursor
+import ./src/diagnostic
 import ./src/lines
 import ./src/operators
 import ./src/reader
@@ -25,7 +26,15 @@ pub type Operator<Kind: Owned> = operators.Operator<Kind>
 pub type OperatorError = operators.OperatorError
 pub type LineIndex = lines.LineIndex
 pub type Position = lines.Position
-pub type Reader<Mode: Owned, Kind: Owned, Problem: Owned> = reader.Reader<Mode, Kind, Problem>
+
+pub type Reader<Mode: Owned, Kind: Owned, Problem: Owned, Complaint: Owned> =
+  reader.Reader<Mode, Kind, Problem, Complaint>
+
+pub type Diagnostic<Mode: Owned, Problem: Owned, Complaint: Owned> =
+  diagnostic.Diagnostic<Mode, Problem, Complaint>
+
+pub type Cause<Mode: Owned, Problem: Owned, Complaint: Owned> =
+  diagnostic.Cause<Mode, Problem, Complaint>
 
 // A whole source, scanned.
 pub data Scan<Mode: Owned, Kind: Owned, Problem: Owned> {

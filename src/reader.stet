@@ -3,25 +3,31 @@
 must only panic explicitly
 
 import ./cursor { Cursor }
+import ./diagnostic { Diagnostic }
 import ./stream { Stream }
 import ./token { Token }
 
-// A place among the tokens of a whole source. "The next token" always means the next one that isn't
-// trivia.
-pub type Reader<Mode: Owned, Kind: Owned, Problem: Owned> {
+// A place among the tokens of a whole source, and the complaints that a parser has made so far.
+// "The next token" always means the next one that isn't trivia.
+pub type Reader<Mode: Owned, Kind: Owned, Problem: Owned, Complaint: Owned> {
   stream: Stream<Mode, Kind, Problem>,
   // How many tokens have been taken, trivia included.
   place: Size = 0,
+  // In the order they were made, which is also their order in the source.
+  complaints: List<Standing<Complaint>> = [],
 }
+
+// A complaint that stands at the token with this index, or at the end if no token has it.
+type Standing<Complaint: Owned> { complaint: Complaint, index: Size }
 
 // Scans all of `source`, as `scan` does, and starts before its first token. `is_trivia` is asked
 // once about each good token. An error token is never trivia.
-pub fn Reader.new<Mode: Owned + Copy, Kind: Owned, Problem: Owned>(
+pub fn Reader.new<Mode: Owned + Copy, Kind: Owned, Problem: Owned, Complaint: Owned>(
   source: Str,
   take base_mode: Mode,
   recognize: fn(edit Cursor<Mode>) -> Kind fails Problem,
   is_trivia: fn(Kind) -> Bool,
-) -> Reader<Mode, Kind, Problem> {
+) -> Reader<Mode, Kind, Problem, Complaint> {
   from source
 
   Reader { stream: Stream.new(source, base_mode, recognize, is_trivia) }
@@ -45,7 +51,7 @@ pub fn Reader.trivia(self) -> [Token<Kind, Problem>] {
 
 // Takes the next token, even if it's an error, and passes the trivia before it. If there's no next
 // token, it doesn't move.
-pub fn Reader.take<Mode: Owned, Kind: Owned + Copy, Problem: Owned + Copy>(
+pub fn Reader.take<Mode: Owned, Kind: Owned + Copy, Problem: Owned + Copy, Complaint: Owned>(
   edit self,
 ) -> Token<Kind, Problem>? {
   next = @stream.find_next(@place)
@@ -55,9 +61,61 @@ pub fn Reader.take<Mode: Owned, Kind: Owned + Copy, Problem: Owned + Copy>(
 }
 
 // Takes the next token if it's good and its kind passes the test. Otherwise it doesn't move.
-pub fn Reader.take_if<Mode: Owned, Kind: Owned + Copy, Problem: Owned + Copy>(
+pub fn Reader.take_if<Mode: Owned, Kind: Owned + Copy, Problem: Owned + Copy, Complaint: Owned>(
   edit self,
   accepts: fn(Kind) -> Bool,
 ) -> Token<Kind, Problem>? {
   if @peek() is some(next) and next.kind() is some(kind) and accepts(kind) { @take() } else { none }
+}
+
+// Takes the next token as take_if does, or else complains.
+pub fn Reader.expect<Mode: Owned, Kind: Owned + Copy, Problem: Owned + Copy, Complaint: Owned>(
+  edit self,
+  accepts: fn(Kind) -> Bool,
+  take complaint: Complaint,
+) -> Token<Kind, Problem>? {
+  token = @take_if(accepts)
+  if token is none { @complain(complaint) }
+  token
+}
+
+// Complains about the next token, or about the source's end if there's none. So that one mistake
+// gives one message, the complaint is dropped at an error token, at the end if a mode is unclosed,
+// and where a complaint already stands.
+pub fn Reader.complain(edit self, take complaint: Complaint) {
+  index = @stream.find_next(@place)
+  if @stream.has_mistake_at(index) or @complaints.last()?.index == index { return }
+  @complaints.push(Standing { complaint, index })
+}
+
+// Lists the whole source's error tokens and unclosed modes, and the complaints that stand, by where
+// their spans start. On a tie, the error token comes first, then modes from the outermost, and then
+// the complaint.
+pub fn Reader.diagnostics<Mode: Owned + Copy, Kind: Owned, Problem: Owned + Copy, Complaint: Owned + Copy>(
+  self,
+) -> List<Diagnostic<Mode, Problem, Complaint>> {
+  var all = @stream.tokens.filter_map(token => of_error<Mode, Kind, Problem, Complaint>(token))
+  for open in @stream.unclosed {
+    all.push(Diagnostic { span: open.opened_by, cause: :unclosed(open.mode) })
+  }
+
+  for standing in @complaints {
+    all.push(Diagnostic {
+      span: @stream.span_at(standing.index),
+      cause: :complaint(standing.complaint),
+    })
+  }
+
+  all.sort_by_int(diagnostic => diagnostic.span.start)  // It's stable, which settles the ties.
+  all
+}
+
+fn of_error<Mode: Owned, Kind: Owned, Problem: Owned + Copy, Complaint: Owned>(
+  token: Token<Kind, Problem>,
+) -> Diagnostic<Mode, Problem, Complaint>? {
+  match token.outcome {
+    :ok(_) => none
+    :failed(problem) => Diagnostic { span: token.span, cause: :failed(problem) }
+    :stalled => Diagnostic { span: token.span, cause: :stalled }
+  }
 }

@@ -4,6 +4,7 @@ must only panic explicitly
 
 import ./cursor { Cursor, OpenMode }
 import ./scanner { Scanner }
+import ./span { Span }
 import ./token { Token }
 
 // A stream never changes. A place in it is the number of tokens before that place, trivia included.
@@ -50,4 +51,14 @@ pub fn Stream.find_next(self, place: Size, ahead: Size = 0) -> Size {
   require place <= @tokens.size
 
   @significant.get(@ranks[place] + ahead) else @tokens.size
+}
+
+// Returns the span of the token at `index`, or an empty one at the source's end if there's none.
+pub fn Stream.span_at(self, index: Size) -> Span {
+  @tokens.get(index)?.span else Span { start: @source.size, end: @source.size }
+}
+
+// Returns true if the token at `index` is an error, or if there's none and a mode is unclosed.
+pub fn Stream.has_mistake_at(self, index: Size) -> Bool {
+  if @tokens.get(index) is some(token) { token.is_error() } else { not @unclosed.is_empty() }
 }

@@ -1,6 +1,6 @@
 // Looking at a reader's tokens, and taking them.
 import lexkit
-import ./sums { Mode, Sums, read, recognize, span_of, spans_of }
+import ./sums { Mode, Sums, listed, read, recognize, span_of, spans_of }
 
 test "looking and taking pass over trivia, and stop at the end" {
   var reader = read(" a + b ")
@@ -10,6 +10,7 @@ test "looking and taking pass over trivia, and stop at the end" {
 
   for span in ["1-2", "3-4", "5-6", "none"] { expect span_of(reader.take()) == span }
   expect spans_of(reader.trivia()) == ["6-7"] and reader.offset() == 6
+  expect listed(reader).is_empty()
 }
 
 test "an empty source has no next token" {

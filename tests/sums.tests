@@ -4,7 +4,7 @@ import lexkit { Cursor, Reader, Token }
 pub type Mode = top | round | directive
 pub type Kind = spaces | line_feed | name | plus | open | close | bar | hash
 pub type Problem = unexpected
-pub type Sums = Reader<Mode, Kind, Problem>
+pub type Sums = Reader<Mode, Kind, Problem, Text>
 
 const letters = ascii_set_where(c => c is 'a'..='z' | 'A'..='Z')
 
@@ -41,4 +41,12 @@ pub fn span_of(token: Token<Kind, Problem>?) -> Text {
 
 pub fn spans_of(tokens: [Token<Kind, Problem>]) -> List<Text> {
   tokens.map(token => span_of(token))
+}
+
+// Writes each entry of the list as "2-4 failed(unexpected)", or for a complaint as "5-6 X".
+pub fn listed(reader: Sums) -> List<Text> {
+  reader.diagnostics().map(entry => {
+    what: Text = if entry.cause is :complaint(text) { text } else { "{entry.cause}" }
+    "{entry.span.start}-{entry.span.end} {what}"
+  })
 }
