@@ -30,6 +30,9 @@ pub type Position = lines.Position
 pub type Reader<Mode: Owned, Kind: Owned, Problem: Owned, Complaint: Owned> =
   reader.Reader<Mode, Kind, Problem, Complaint>
 
+pub type Mark = reader.Mark
+pub type MarkRefused = reader.MarkRefused
+
 pub type Diagnostic<Mode: Owned, Problem: Owned, Complaint: Owned> =
   diagnostic.Diagnostic<Mode, Problem, Complaint>
 

@@ -15,10 +15,23 @@ pub type Reader<Mode: Owned, Kind: Owned, Problem: Owned, Complaint: Owned> {
   place: Size = 0,
   // In the order they were made, which is also their order in the source.
   complaints: List<Standing<Complaint>> = [],
+  // How many complaints have ever stood, including those that were undone.
+  made: Int = 0,
 }
 
-// A complaint that stands at the token with this index, or at the end if no token has it.
-type Standing<Complaint: Owned> { complaint: Complaint, index: Size }
+// A complaint that stands at the token with this index, or at the end if no token has it. `serial`
+// is how many were made before it, which tells it from an undone one that it replaced.
+type Standing<Complaint: Owned> { complaint: Complaint, index: Size, serial: Int }
+
+// A reader's place and complaints at one moment, to go back to.
+pub type Mark { place: Size, standing: Size, made: Int }
+
+// The reader couldn't go back to that mark, and is unchanged.
+pub data MarkRefused {}
+
+MarkRefused is Shown {
+  fn text(self) -> Text { "that mark has been undone, or is another reader's" }
+}
 
 // Scans all of `source`, as `scan` does, and starts before its first token. `is_trivia` is asked
 // once about each good token. An error token is never trivia.
@@ -85,7 +98,30 @@ pub fn Reader.expect<Mode: Owned, Kind: Owned + Copy, Problem: Owned + Copy, Com
 pub fn Reader.complain(edit self, take complaint: Complaint) {
   index = @stream.find_next(@place)
   if @stream.has_mistake_at(index) or @complaints.last()?.index == index { return }
-  @complaints.push(Standing { complaint, index })
+  @complaints.push(Standing { complaint, index, serial: @made })
+  @made += 1
+}
+
+pub fn Reader.mark(self) -> Mark {
+  Mark { place: @place, standing: @complaints.size, made: @made }
+}
+
+// Returns to a mark's place, and drops the complaints made since. That mark and earlier ones can be
+// used again. A later mark, or another reader's, may be refused.
+pub fn Reader.go_back(edit self, mark: Mark) fails MarkRefused {
+  if not @has_passed(mark) { fail MarkRefused {} }
+  @place = mark.place
+  @complaints.truncate(mark.standing)
+}
+
+// Returns true if undoing is all it takes to get to `mark`. Going forward would pass tokens that
+// nobody took, and a complaint that was undone can't be brought back.
+fn Reader.has_passed(self, mark: Mark) -> Bool {
+  if mark.place > @place or mark.standing > @complaints.size { return false }
+  last = @complaints[..mark.standing].last() else return true
+
+  // Only another reader's mark could leave a complaint beyond its next token.
+  last.serial < mark.made and last.index <= @stream.find_next(mark.place)
 }
 
 // Lists the whole source's error tokens and unclosed modes, and the complaints that stand, by where
