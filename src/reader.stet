@@ -81,6 +81,16 @@ pub fn Reader.take_if<Mode: Owned, Kind: Owned + Copy, Problem: Owned + Copy, Co
   if @peek() is some(next) and next.kind() is some(kind) and accepts(kind) { @take() } else { none }
 }
 
+// Takes and returns every token, trivia too, up to and including the one that closes the innermost
+// mode that's open here. If no mode is open, or it never closes, that's all of the rest.
+pub fn Reader.skip_mode<Mode: Owned, Kind: Owned + Copy, Problem: Owned + Copy, Complaint: Owned>(
+  edit self,
+) -> List<Token<Kind, Problem>> {
+  start = @place
+  @place = @stream.end_of_mode(start)
+  copy @stream.tokens[start..@place]
+}
+
 // Takes the next token as take_if does, or else complains.
 pub fn Reader.expect<Mode: Owned, Kind: Owned + Copy, Problem: Owned + Copy, Complaint: Owned>(
   edit self,

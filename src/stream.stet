@@ -16,7 +16,13 @@ pub type Stream<Mode: Owned, Kind: Owned, Problem: Owned> {
   // The index of each token that isn't trivia, and for each place, how many of those are before it.
   significant: List<Size>,
   ranks: List<Size>,
+  // What each token did to the modes.
+  nesting: List<Nesting>,
 }
+
+// Of the modes that were open before a token, it `kept` this many, and left `depth` open in all.
+// The depth alone wouldn't show that a token popped one mode and pushed another.
+data Nesting { kept: Size, depth: Size }
 
 pub fn Stream.new<Mode: Owned + Copy, Kind: Owned, Problem: Owned>(
   source: Str,
@@ -27,7 +33,11 @@ pub fn Stream.new<Mode: Owned + Copy, Kind: Owned, Problem: Owned>(
   from source
 
   var scanner = Scanner.new(source, base_mode), tokens = List<Token<Kind, Problem>>()
-  while scanner.next(recognize) is some(token) { tokens.push(token) }
+  var nesting = List<Nesting>()
+  while scanner.next(recognize) is some(token) {
+    nesting.push(nesting_after(token.span, scanner.open_modes))
+    tokens.push(token)
+  }
 
   var significant = List<Size>(), ranks: List<Size> = [0]
   for index, token in tokens {
@@ -35,7 +45,13 @@ pub fn Stream.new<Mode: Owned + Copy, Kind: Owned, Problem: Owned>(
     ranks.push(significant.size)
   }
 
-  Stream { source, tokens, unclosed: scanner.open_modes, significant, ranks }
+  Stream { source, tokens, unclosed: scanner.open_modes, significant, ranks, nesting }
+}
+
+// The modes that a token pushed are the innermost ones, and have its span.
+fn nesting_after<Mode: Owned>(span: Span, open: [OpenMode<Mode>]) -> Nesting {
+  last_kept = open.find_last_where(mode => mode.opened_by != span)
+  Nesting { kept: if last_kept is some(index) { index + 1 } else { 0 }, depth: open.size }
 }
 
 // Returns the byte offset of a place.
@@ -51,6 +67,16 @@ pub fn Stream.find_next(self, place: Size, ahead: Size = 0) -> Size {
   require place <= @tokens.size
 
   @significant.get(@ranks[place] + ahead) else @tokens.size
+}
+
+// Returns the place after the token that closes the innermost mode that's open at `place`. If
+// there's no such mode, or no such token, it returns the last place.
+pub fn Stream.end_of_mode(self, place: Size) -> Size {
+  require place <= @tokens.size
+
+  depth = if place == 0 { 0 } else { @nesting[place - 1].depth }
+  closer = @nesting[place..].find_where(nesting => nesting.kept < depth) else return @tokens.size
+  place + closer + 1
 }
 
 // Returns the span of the token at `index`, or an empty one at the source's end if there's none.
