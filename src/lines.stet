@@ -2,6 +2,9 @@
 
 must only panic explicitly
 
+import ./excerpt { excerpt }
+import ./span { Span }
+
 // Both count from 1. A line ends at LF, so CR LF is one line break. A column is one Char, even if
 // that's a tab.
 pub data Position { line: Int, column: Int }
@@ -15,7 +18,7 @@ Position is Shown {
 const stride = 128
 
 // Finds any offset's position in constant time. It borrows the source.
-pub type LineIndex { source: Str, checkpoints: List<Position> }
+pub type LineIndex { internal readonly source: Str, checkpoints: List<Position> }
   claim @checkpoints.size == @source.size / stride + 1
   claim every block, position in @checkpoints {
     position.is_end_of(@source.bytes[..block * stride])
@@ -44,6 +47,15 @@ pub fn LineIndex.position(self, offset: Size) -> Position {
 
   block = offset / stride
   advance(@checkpoints[block], @source, block * stride, offset)
+}
+
+// Returns three lines, with no LF after the last: "LINE:COLUMN: message", the line of source that
+// `span` starts in, and a ^ under each character of the span. Only 40 characters are shown on each
+// side of the span's start.
+pub fn LineIndex.show(self, span: Span, message: Str) -> Text {
+  require span.start <= span.end, @source.is_boundary(span.start), @source.is_boundary(span.end)
+
+  "{@position(span.start)}: {message}\n{excerpt(@source, span)}"
 }
 
 // Moves the position of `start` on to `end`. Either may be inside a character, so this counts the

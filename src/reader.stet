@@ -4,6 +4,8 @@ must only panic explicitly
 
 import ./cursor { Cursor }
 import ./diagnostic { Diagnostic }
+import ./lines { LineIndex }
+import ./span { Span }
 import ./stream { Stream }
 import ./token { Token }
 
@@ -11,6 +13,7 @@ import ./token { Token }
 // "The next token" always means the next one that isn't trivia.
 pub type Reader<Mode: Owned, Kind: Owned, Problem: Owned, Complaint: Owned> {
   stream: Stream<Mode, Kind, Problem>,
+  lines: LineIndex,
   // How many tokens have been taken, trivia included.
   place: Size = 0,
   // In the order they were made, which is also their order in the source.
@@ -43,7 +46,10 @@ pub fn Reader.new<Mode: Owned + Copy, Kind: Owned, Problem: Owned, Complaint: Ow
 ) -> Reader<Mode, Kind, Problem, Complaint> {
   from source
 
-  Reader { stream: Stream.new(source, base_mode, recognize, is_trivia) }
+  Reader {
+    stream: Stream.new(source, base_mode, recognize, is_trivia),
+    lines: LineIndex.new(source),
+  }
 }
 
 // Returns all of the source's tokens, trivia included, wherever the reader is.
@@ -154,6 +160,14 @@ pub fn Reader.diagnostics<Mode: Owned + Copy, Kind: Owned, Problem: Owned + Copy
 
   all.sort_by_int(diagnostic => diagnostic.span.start)  // It's stable, which settles the ties.
   all
+}
+
+// Shows a span of whole characters in three lines, as LineIndex.show does.
+pub fn Reader.show(self, span: Span, message: Str) -> Text {
+  require span.start <= span.end
+  require @lines.source.is_boundary(span.start), @lines.source.is_boundary(span.end)
+
+  @lines.show(span, message)
 }
 
 fn of_error<Mode: Owned, Kind: Owned, Problem: Owned + Copy, Complaint: Owned>(

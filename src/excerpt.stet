@@ -1,0 +1,64 @@
+// Shows a span in its line of source.
+
+must only panic explicitly
+
+import ./span { Span }
+
+// How many characters are shown before a span's start, and how many from there on. Nothing further
+// away is read, so a long line costs no more than a short one.
+const width = 40
+
+// What's shown of the line on one side of a span's start, and whether it has more than that.
+data Side { text: Str, is_cut: Bool }
+
+// Returns the line that `span` starts in, an LF, and a line that points at the span.
+pub fn excerpt(source: Str, span: Span) -> Text {
+  require span.start <= span.end, source.is_boundary(span.start), source.is_boundary(span.end)
+
+  var head = source[..span.start]
+  tail = source[span.start..]
+
+  // A span can start in the middle of a CR LF, and that CR isn't shown either.
+  if tail.starts_with("\n") { head = head.trim_suffix("\r") }
+  before = end_of_last_line(head)
+  after = start_of_first_line(tail)
+
+  lead = "{ellipsis(before)}{before.text}"
+  var padding = ""
+  for char in lead.chars {
+    padding.push(if char == '\t' { '\t' } else { ' ' })
+  }
+
+  carets = max(after.text.first_bytes(span.end - span.start).char_count(), 1)
+  "{lead}{after.text}{ellipsis(after)}\n{padding}{"^".repeat(carets)}"
+}
+
+fn ellipsis(side: Side) -> Str {
+  if side.is_cut { "…" } else { "" }
+}
+
+fn end_of_last_line(text: Str) -> Side {
+  var rest = text
+  for _ in 0..width {
+    if ends_at_line_start(rest) { break }
+    _ = rest.next_back()
+  }
+
+  Side { text: text[rest.size..], is_cut: not ends_at_line_start(rest) }
+}
+
+fn start_of_first_line(text: Str) -> Side {
+  var rest = text
+  for _ in 0..width {
+    if starts_at_line_end(rest) { break }
+    _ = rest.next_char()
+  }
+
+  Side { text: text[..text.size - rest.size], is_cut: not starts_at_line_end(rest) }
+}
+
+fn ends_at_line_start(text: Str) -> Bool { text.is_empty() or text.ends_with("\n") }
+
+fn starts_at_line_end(text: Str) -> Bool {
+  text.is_empty() or text.starts_with("\n") or text.starts_with("\r\n")
+}

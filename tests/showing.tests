@@ -1,0 +1,91 @@
+// Showing a span in its line of source.
+import lexkit { LineIndex, Span }
+import ./sums { read }
+
+fn shown(source: Str, start: Size, end: Size) -> Text {
+  read(source).show(Span { start, end }, "bad")
+}
+
+const mixed = "a\n\té + bc\r\nd\n"
+
+test "a span is shown in its line, with tabs kept, and only as far as that line goes" {
+  expect shown(mixed, 8, each(10, 13)) == "2:6: bad\n\té + bc\n\t    ^^"
+}
+
+test "a span with nothing to show still has one caret" {
+  expect shown(mixed, 14, 14) == "4:1: bad\n\n^"
+  expect shown("", 0, 0) == "1:1: bad\n\n^"
+  expect shown("ab", 1, 1) == "1:2: bad\nab\n ^"
+}
+
+test "a long line is cut on both sides" {
+  line = "…{"a".repeat(40)}§{"b".repeat(39)}…"
+  expect shown("{"a".repeat(100)}§{"b".repeat(100)}", 100, 102)
+    == "1:101: bad\n{line}\n{" ".repeat(41)}^"
+}
+
+test "exactly 40 characters on each side aren't cut" {
+  side = "😀".repeat(40)
+  expect shown("\n{side}{side}{each("", "\n", "\r\n")}", 161, 321)
+    == "2:41: bad\n{side}{side}\n{" ".repeat(40)}{"^".repeat(40)}"
+}
+
+test "an ellipsis gets no caret, and a lone CR is a character" {
+  side = "a".repeat(40)
+  expect shown("{side}\r", 0, 41) == "1:1: bad\n{side}…\n{"^".repeat(40)}"
+  expect shown("a\r\r\n", 0, 4) == "1:1: bad\na\r\n^^"
+}
+
+test "a span at either half of a CR LF points just past the line" {
+  side = "a".repeat(40)
+  expect shown("{side}\r\nb", 40, 41) == "1:41: bad\n{side}\n{" ".repeat(40)}^"
+  expect shown("{side}\r\nb", 41, 43) == "1:42: bad\n{side}\n{" ".repeat(40)}^"
+}
+
+// Finds the whole line as a list of characters, and cuts it afterwards.
+fn model(chars: [Char], start: Size, end: Size) -> Text {
+  first = (chars[..start].find_last_where(char => char == '\n') else -1) + 1
+  var stop = start + (chars[start..].find('\n') else chars.size - start)
+  if stop < chars.size and stop > first and chars[stop - 1] == '\r' { stop -= 1 }
+  at = min(start, stop)
+
+  var line = "", pointer = ""
+  if at - first > 40 {
+    line.add("…")
+    pointer.add(" ")
+  }
+
+  for index in max(first, at - 40)..min(stop, at + 40) {
+    line.push_char(chars[index])
+    if index < at {
+      pointer.add(if chars[index] == '\t' { "\t" } else { " " })
+    } else if index < end {
+      pointer.add("^")
+    }
+  }
+
+  if stop - at > 40 { line.add("…") }
+  if not pointer.has('^') { pointer.add("^") }
+  "{chars[..start].count(char => char == '\n') + 1}:{start - first + 1}: bad\n{line}\n{pointer}"
+}
+
+table Piece | text: Str | times: Size {
+  letter    | "a"       | 1
+  tab       | "\t"      | 1
+  cr        | "\r"      | 1
+  lf        | "\n"      | 1
+  crlf      | "\r\n"    | 1
+  wide      | "😀"      | 19
+  long      | "é"       | 39
+}
+
+test "a span from any character agrees with a plain model" (pieces: List<Piece>, length: u8) {
+  source = pieces.first_items(8).map(piece => piece.text.repeat(piece.times)).join("")
+  chars = source.char_list()
+  index = LineIndex.new(source)
+  for start in 0..=chars.size {
+    end = min(start + length % 50, chars.size)
+    span = Span { start: source.first_chars(start).size, end: source.first_chars(end).size }
+    expect index.show(span, "bad") == model(chars, start, end)
+  }
+}
