@@ -1,0 +1,188 @@
+// Compares a reader with a plain model, for any tokens and anything that a parser does with them.
+import lexkit { Cursor, Diagnostic, Mark, OpenMode, Reader, Span, Token }
+
+type Role = trivia | name | plus | failure | stall
+type Few = Int where 0 <= it <= 2
+type Problem = refused
+
+// What the recognizer does at one character. Every character is an é, which takes two bytes.
+data Piece { role: Role, pops: Few, pushes: Few }
+
+fn play(edit cursor: Cursor<Int>, piece: Piece) -> Role fails Problem {
+  for _ in 0..piece.pops { _ = cursor.pop_mode() }
+  for mode in 0..piece.pushes { cursor.push_mode(mode) }
+  if piece.role != :stall { _ = cursor.eat_char() }
+  if piece.role == :failure { fail :refused }
+  piece.role
+}
+
+type Subject = Reader<Int, Role, Problem, Int>
+type Entry = Diagnostic<Int, Problem, Int>
+
+fn reader_of(source: Str, pieces: [Piece]) -> Subject {
+  from source
+
+  Subject.new(
+    source,
+    -1,
+    (edit cursor) => play(edit cursor, pieces[cursor.start / 2]),
+    role => role == :trivia,
+  )
+}
+
+// It has no indexes, and works out each answer from the pieces. A copy of it serves as a mark.
+data Model { pieces: List<Piece>, place: Size = 0, complaints: List<(Span, Int)> = [] }
+
+fn span_at(index: Size) -> Span { Span { start: 2 * index, end: 2 * index + 2 } }
+
+fn spans(start: Size, end: Size) -> List<Span> {
+  List.filled_by(end - start, i => span_at(start + i))
+}
+
+fn Model.open_at(self, place: Size) -> List<OpenMode<Int>> {
+  var open = List<OpenMode<Int>>()
+  for index, piece in @pieces[..place] {
+    if piece.role == :stall { continue }
+    for _ in 0..piece.pops { _ = open.pop() }
+    for mode in 0..piece.pushes { open.push(OpenMode { mode, opened_by: span_at(index) }) }
+  }
+
+  open
+}
+
+fn Model.upcoming(self) -> List<Size> {
+  var indexes = List<Size>()
+  for index in @place..@pieces.size {
+    if @pieces[index].role != :trivia { indexes.push(index) }
+  }
+
+  indexes
+}
+
+fn Model.take_any_of(edit self, roles: [Role]) -> Span? {
+  next = try @upcoming().first()
+  if not roles.has(@pieces[next].role) { return none }
+  @place = next + 1
+  span_at(next)
+}
+
+fn Model.skip(edit self) {
+  mode = @open_at(@place).last()
+  while @place < @pieces.size {
+    @place += 1
+    if mode is some(open) and not @open_at(@place).has(open) { return }
+  }
+}
+
+fn Model.complain(edit self, complaint: Int) {
+  var span = Span { start: 2 * @pieces.size, end: 2 * @pieces.size }
+  if @upcoming().first() is some(next) {
+    if @pieces[next].role is :failure | :stall { return }
+    span = span_at(next)
+  } else if not @open_at(@pieces.size).is_empty() {
+    return
+  }
+
+  if not @complaints.any(((other, _)) => other == span) { @complaints.push((span, complaint)) }
+}
+
+fn Model.list(self) -> List<Entry> {
+  var list = List<Entry>()
+  unclosed = @open_at(@pieces.size)
+  for index in 0..=@pieces.size {
+    span = span_at(index)
+    if @pieces.get(index)?.role == :failure { list.push(Entry { span, cause: :failed(:refused) }) }
+    if @pieces.get(index)?.role == :stall { list.push(Entry { span, cause: :stalled }) }
+    for open in unclosed {
+      if open.opened_by == span { list.push(Entry { span, cause: :unclosed(open.mode) }) }
+    }
+
+    for (at, complaint) in @complaints {
+      if at.start == span.start { list.push(Entry { span: at, cause: :complaint(complaint) }) }
+    }
+  }
+
+  list
+}
+
+type Step = take_any | take_name | expect_name | complain | skip | mark | go_back(u8)
+
+// A mark, and all that was so when it was made. It's a later one once an earlier has been used.
+data Saved { mark: Mark, model: Model, text: Text, has_complained: Bool, is_later: Bool = false }
+
+fn text_of(tokens: [Token<Role, Problem>]) -> Text { tokens.map(token => token.text).join("") }
+
+test "a reader agrees with the model" (pieces: List<Piece>, steps: List<Step>) {
+  source = "é".repeat(pieces.size)
+  var reader = reader_of(source, pieces), model = Model { pieces }
+  var marks = List<Saved>(), text = "", has_complained = false
+  for number, step in steps {
+    trivia = text_of(reader.trivia())
+    var taken: Token<Role, Problem>? = none
+    match step {
+      :take_any => {
+        taken = reader.take()
+        expect taken?.span == model.take_any_of(Role.all)
+      }
+      :take_name => {
+        taken = reader.take_if(role => role == :name)
+        expect taken?.span == model.take_any_of([:name])
+      }
+      :expect_name => {
+        taken = reader.expect(role => role == :name, number)
+        expect taken?.span == model.take_any_of([:name])
+        if taken is none {
+          model.complain(number)
+          has_complained = true
+        }
+      }
+      :complain => {
+        reader.complain(number)
+        model.complain(number)
+        has_complained = true
+      }
+      :skip => {
+        start = model.place
+        skipped = reader.skip_mode()
+        model.skip()
+        expect skipped.map(token => token.span) == spans(start, model.place)
+        text.add(text_of(skipped))
+      }
+      :mark => marks.push(Saved { mark: reader.mark(), model, text, has_complained })
+      :go_back(choice) => {
+        if marks.is_empty() { continue }
+        chosen = choice % marks.size
+        saved = copy marks[chosen]
+        if has_gone_back(edit reader, saved.mark) {
+          model = saved.model
+          text = saved.text
+          has_complained = saved.has_complained
+          for edit later in marks[chosen + 1..] { later.is_later = true }
+        } else {
+          expect saved.is_later
+        }
+      }
+    }
+
+    if taken is some(token) { text.add(trivia + token.text) }
+    expect text == source[..reader.offset()] and reader.offset() == 2 * model.place
+    expect not (has_complained and reader.diagnostics().is_empty())
+    expect_same_view(reader, model)
+  }
+}
+
+fn has_gone_back(edit reader: Subject, mark: Mark) -> Bool {
+  reader.go_back(mark) catch _ { return false }
+  true
+}
+
+fn expect_same_view(reader: Subject, model: Model) {
+  upcoming = model.upcoming()
+  for ahead in 0..=upcoming.size {
+    expect reader.peek(ahead)?.span == upcoming.get(ahead).map(index => span_at(index))
+  }
+
+  expect reader.trivia().map(token => token.span)
+    == spans(model.place, upcoming.first() else model.pieces.size)
+  expect reader.diagnostics() == model.list()
+}
