@@ -21,6 +21,7 @@ pub type Reader<Mode: Owned, Kind: Owned, Problem: Owned, Complaint: Owned> {
   // How many complaints have ever stood, including those that were undone.
   made: Int = 0,
 }
+  claim @place <= @stream.tokens.size
 
 // A complaint that stands at the token with this index, or at the end if no token has it. `serial`
 // is how many were made before it, which tells it from an undone one that it replaced.

@@ -19,6 +19,7 @@ pub type Stream<Mode: Owned, Kind: Owned, Problem: Owned> {
   // What each token did to the modes.
   nesting: List<Nesting>,
 }
+  claim @nesting.size == @tokens.size and is_index(@significant, @ranks, @tokens.size)
 
 // Of the modes that were open before a token, it `kept` this many, and left `depth` open in all.
 // The depth alone wouldn't show that a token popped one mode and pushed another.
@@ -35,12 +36,17 @@ pub fn Stream.new<Mode: Owned + Copy, Kind: Owned, Problem: Owned>(
   var scanner = Scanner.new(source, base_mode), tokens = List<Token<Kind, Problem>>()
   var nesting = List<Nesting>()
   while scanner.next(recognize) is some(token) {
+    invariant nesting.size == tokens.size
+    decreases source.size - scanner.offset
+
     nesting.push(nesting_after(token.span, scanner.open_modes))
     tokens.push(token)
   }
 
   var significant = List<Size>(), ranks: List<Size> = [0]
   for index, token in tokens {
+    invariant is_index(significant, ranks, index)
+
     if not (token.kind() is some(kind) and is_trivia(kind)) { significant.push(index) }
     ranks.push(significant.size)
   }
@@ -65,6 +71,7 @@ pub fn Stream.offset(self, place: Size) -> Size {
 // further on. If there's none, it returns the number of tokens.
 pub fn Stream.find_next(self, place: Size, ahead: Size = 0) -> Size {
   require place <= @tokens.size
+  claim place <= result <= @tokens.size
 
   @significant.get(@ranks[place] + ahead) else @tokens.size
 }
@@ -73,6 +80,7 @@ pub fn Stream.find_next(self, place: Size, ahead: Size = 0) -> Size {
 // there's no such mode, or no such token, it returns the last place.
 pub fn Stream.end_of_mode(self, place: Size) -> Size {
   require place <= @tokens.size
+  claim place <= result <= @tokens.size
 
   depth = if place == 0 { 0 } else { @nesting[place - 1].depth }
   closer = @nesting[place..].find_where(nesting => nesting.kept < depth) else return @tokens.size
@@ -87,4 +95,18 @@ pub fn Stream.span_at(self, index: Size) -> Span {
 // Returns true if the token at `index` is an error, or if there's none and a mode is unclosed.
 pub fn Stream.has_mistake_at(self, index: Size) -> Bool {
   if @tokens.get(index) is some(token) { token.is_error() } else { not @unclosed.is_empty() }
+}
+
+// Whether `significant` and `ranks` describe the same choice from among `size` tokens.
+spec fn is_index(significant: [Size], ranks: [Size], size: Int) -> Bool {
+  size >= 0
+    and ranks.size == size + 1
+    and ranks[0] == 0
+    and ranks[size] == significant.size
+    and every later in 0..=size {
+      every place in 0..later { ranks[place] <= ranks[later] }
+    }
+    and every rank, index in significant {
+      index < size and ranks[index] == rank and ranks[index + 1] == rank + 1
+    }
 }
