@@ -22,6 +22,7 @@ pub type Reader<Mode: Owned, Kind: Owned, Problem: Owned, Complaint: Owned> {
   made: Int = 0,
 }
   claim @place <= @stream.tokens.size
+  claim every pub method { identical(@stream, old @stream) }
 
 // A complaint that stands at the token with this index, or at the end if no token has it. `serial`
 // is how many were made before it, which tells it from an undone one that it replaced.
@@ -46,6 +47,7 @@ pub fn Reader.new<Mode: Owned + Copy, Kind: Owned, Problem: Owned, Complaint: Ow
   is_trivia: fn(Kind) -> Bool,
 ) -> Reader<Mode, Kind, Problem, Complaint> {
   from source
+  claim result.source() == source and result.taken().size == 0
 
   Reader {
     stream: Stream.new(source, base_mode, recognize, is_trivia),
@@ -57,7 +59,12 @@ pub fn Reader.new<Mode: Owned + Copy, Kind: Owned, Problem: Owned, Complaint: Ow
 pub fn Reader.tokens(self) -> [Token<Kind, Problem>] { @stream.tokens }
 
 // Returns the byte offset of the reader's place, which is the end of the last token that it took.
-pub fn Reader.offset(self) -> Size { @stream.offset(@place) }
+pub fn Reader.offset(self) -> Size {
+  claim result <= @source().size
+    and @taken().flat_map(token => token.text.bytes) == @source()[..result]
+
+  @stream.offset(@place)
+}
 
 // Returns the next token, or the one that's `ahead` tokens after it. Returns none past the end.
 pub fn Reader.peek(self, ahead: Size = 0) -> read Token<Kind, Problem>? {
@@ -74,6 +81,8 @@ pub fn Reader.trivia(self) -> [Token<Kind, Problem>] {
 pub fn Reader.take<Mode: Owned, Kind: Owned + Copy, Problem: Owned + Copy, Complaint: Owned>(
   edit self,
 ) -> Token<Kind, Problem>? {
+  claim identical(result, (old self).peek()) and @has_taken(old self, result)
+
   next = @stream.find_next(@place)
   if next == @stream.tokens.size { return none }
   @place = next + 1
@@ -85,6 +94,9 @@ pub fn Reader.take_if<Mode: Owned, Kind: Owned + Copy, Problem: Owned + Copy, Co
   edit self,
   accepts: fn(Kind) -> Bool,
 ) -> Token<Kind, Problem>? {
+  claim (result is not none) == ((old self).peek()?.outcome is some(:ok(kind)) and accepts(kind))
+  claim @has_taken(old self, result)
+
   if @peek() is some(next) and next.kind() is some(kind) and accepts(kind) { @take() } else { none }
 }
 
@@ -93,6 +105,8 @@ pub fn Reader.take_if<Mode: Owned, Kind: Owned + Copy, Problem: Owned + Copy, Co
 pub fn Reader.skip_mode<Mode: Owned, Kind: Owned + Copy, Problem: Owned + Copy, Complaint: Owned>(
   edit self,
 ) -> List<Token<Kind, Problem>> {
+  claim identical(@taken(), (old self).taken() + result)
+
   start = @place
   @place = @stream.end_of_mode(start)
   copy @stream.tokens[start..@place]
@@ -104,6 +118,9 @@ pub fn Reader.expect<Mode: Owned, Kind: Owned + Copy, Problem: Owned + Copy, Com
   accepts: fn(Kind) -> Bool,
   take complaint: Complaint,
 ) -> Token<Kind, Problem>? {
+  claim (result is not none) == ((old self).peek()?.outcome is some(:ok(kind)) and accepts(kind))
+  claim @has_taken(old self, result)
+
   token = @take_if(accepts)
   if token is none { @complain(complaint) }
   token
@@ -178,5 +195,25 @@ fn of_error<Mode: Owned, Kind: Owned, Problem: Owned + Copy, Complaint: Owned>(
     :ok(_) => none
     :failed(problem) => Diagnostic { span: token.span, cause: :failed(problem) }
     :stalled => Diagnostic { span: token.span, cause: :stalled }
+  }
+}
+
+pub spec fn Reader.source(self) -> [u8] { @stream.source.bytes }
+
+// The tokens before the reader's place, trivia included.
+pub spec fn Reader.taken(self) -> [Token<Kind, Problem>] { @stream.tokens[..@place] }
+
+// Whether `token` came next for `earlier`, and just it and its trivia have been taken since. If
+// there's no token, nothing has been.
+pub spec fn Reader.has_taken(
+  self,
+  earlier: Reader<Mode, Kind, Problem, Complaint>,
+  token: Token<Kind, Problem>?,
+) -> Bool {
+  if token is some(next) {
+    identical(token, earlier.peek())
+      and identical(@taken(), earlier.taken() + earlier.trivia() + [next])
+  } else {
+    identical(@taken(), earlier.taken())
   }
 }

@@ -2,6 +2,7 @@
 
 must only panic explicitly
 
+import ../lexkit { end_of }
 import ./cursor { Cursor, OpenMode }
 import ./scanner { Scanner }
 import ./span { Span }
@@ -19,6 +20,7 @@ pub type Stream<Mode: Owned, Kind: Owned, Problem: Owned> {
   // What each token did to the modes.
   nesting: List<Nesting>,
 }
+  claim is_tiling(@tokens, @source) and end_of(@tokens) == @source.size
   claim @nesting.size == @tokens.size and is_index(@significant, @ranks, @tokens.size)
 
 // Of the modes that were open before a token, it `kept` this many, and left `depth` open in all.
@@ -32,11 +34,13 @@ pub fn Stream.new<Mode: Owned + Copy, Kind: Owned, Problem: Owned>(
   is_trivia: fn(Kind) -> Bool,
 ) -> Stream<Mode, Kind, Problem> {
   from source
+  claim result.source == source
 
   var scanner = Scanner.new(source, base_mode), tokens = List<Token<Kind, Problem>>()
   var nesting = List<Nesting>()
   while scanner.next(recognize) is some(token) {
-    invariant nesting.size == tokens.size
+    invariant scanner.source == source and scanner.offset == end_of(tokens)
+    invariant is_tiling(tokens, source) and nesting.size == tokens.size
     decreases source.size - scanner.offset
 
     nesting.push(nesting_after(token.span, scanner.open_modes))
@@ -63,6 +67,10 @@ fn nesting_after<Mode: Owned>(span: Span, open: [OpenMode<Mode>]) -> Nesting {
 // Returns the byte offset of a place.
 pub fn Stream.offset(self, place: Size) -> Size {
   require place <= @tokens.size
+  claim result <= @source.size
+  claim @tokens[..place].flat_map(token => token.text.bytes) == @source.bytes[..result] by {
+    tokens_join(self, place)
+  }
 
   if place == 0 { 0 } else { @tokens[place - 1].span.end }
 }
@@ -109,4 +117,26 @@ spec fn is_index(significant: [Size], ranks: [Size], size: Int) -> Bool {
     and every rank, index in significant {
       index < size and ranks[index] == rank and ranks[index + 1] == rank + 1
     }
+}
+
+// Whether each token is a piece of `source`, and starts where the one before it ends.
+spec fn is_tiling<Kind: Owned, Problem: Owned>(
+  tokens: [Token<Kind, Problem>],
+  source: Str,
+) -> Bool {
+  every i, token in tokens {
+    token.is_piece_of(source) and token.span.start == end_of(tokens[..i])
+  }
+}
+
+proof fn tokens_join<Mode: Owned, Kind: Owned, Problem: Owned>(
+  stream: Stream<Mode, Kind, Problem>,
+  place: Int,
+) {
+  require 0 <= place <= stream.tokens.size
+  decreases place
+  claim stream.tokens[..place].flat_map(token => token.text.bytes)
+    == stream.source.bytes[..end_of(stream.tokens[..place])]
+
+  if place > 0 { tokens_join(stream, place - 1) }
 }
