@@ -2,7 +2,9 @@
 //
 // A function that takes a recognizer is only proved for those that it's given. So it's given one
 // here that stands for all of them.
-import ./lexkit { Cursor, LineIndex, OpenMode, Operators, Outcome, Scan, Scanner, Span, Token }
+import ./lexkit {
+  Cursor, Diagnostic, LineIndex, OpenMode, Operators, Outcome, Reader, Scan, Scanner, Span, Token,
+}
 import ./src/cursor { has_char }
 
 pub data Refused { code: Int }
@@ -288,4 +290,49 @@ pub fn eat_while_takes_a_run(edit cursor: Cursor<Int>, accepts: fn(Char) -> Bool
   claim if cursor.peek() is some(next) { not accepts(next) }
 
   cursor.eat_while(accepts)
+}
+
+pub type IntReader = Reader<Int, Int, Refused, Int>
+
+// Whatever a parser has done since it made a mark, short of going back past it, it can go back
+// there. It has then taken the same tokens as it had, and the same complaints stand.
+pub fn going_back_undoes_everything(edit reader: IntReader, earlier: IntReader) -> Bool {
+  proved require reader.continues(earlier)
+  claim result and reader.continues(earlier)
+  claim reader.taken() == earlier.taken() and reader.standing() == earlier.standing()
+
+  reader.go_back(earlier.mark()) catch _ { return false }
+  true
+}
+
+// Going back to one mark doesn't go back past any that was made before it.
+pub fn earlier_marks_stay_good(edit reader: IntReader, first: IntReader, second: IntReader) {
+  proved require second.continues(first), reader.continues(second)
+  claim reader.continues(first)
+
+  _ = going_back_undoes_everything(edit reader, second)
+}
+
+// A parser that has complained is never told that all is well, even if its complaint was dropped.
+// `later` is any state that it can reach without going back past the complaint.
+pub fn complaints_are_never_silent(
+  edit reader: IntReader,
+  complaint: Int,
+  later: IntReader,
+) -> Bool {
+  claim if later.continues(reader) { result }
+
+  reader.complain(complaint)
+  not later.diagnostics().is_empty()
+}
+
+// No token that the recognizer refused, and no unclosed mode, is missing from the list.
+pub fn mistakes_are_never_hidden(reader: IntReader) -> List<Diagnostic<Int, Refused, Int>> {
+  claim every token in reader.tokens() {
+    if token.is_error() {
+      result.any(entry => entry.span == token.span and entry.cause is :failed(_) | :stalled)
+    }
+  }
+
+  reader.diagnostics()
 }

@@ -20,9 +20,19 @@ pub type Reader<Mode: Owned, Kind: Owned, Problem: Owned, Complaint: Owned> {
   complaints: List<Standing<Complaint>> = [],
   // How many complaints have ever stood, including those that were undone.
   made: Int = 0,
-}
-  claim @place <= @stream.tokens.size
+} where place <= stream.tokens.size
+  claim every standing in @complaints {
+    standing.serial < @made
+      and standing.index <= @stream.find_next(@place)
+      and not @stream.has_mistake_at(standing.index)
+  }
+
+  // No two complaints stand at one token.
+  claim every j, later in @complaints {
+    every standing in @complaints[..j] { standing.index < later.index }
+  }
   claim every pub method { identical(@stream, old @stream) }
+  claim every pub method except [go_back] { @continues(old self) }
 
 // A complaint that stands at the token with this index, or at the end if no token has it. `serial`
 // is how many were made before it, which tells it from an undone one that it replaced.
@@ -120,6 +130,11 @@ pub fn Reader.expect<Mode: Owned, Kind: Owned + Copy, Problem: Owned + Copy, Com
 ) -> Token<Kind, Problem>? {
   claim (result is not none) == ((old self).peek()?.outcome is some(:ok(kind)) and accepts(kind))
   claim @has_taken(old self, result)
+  claim if result is none {
+    @has_complained(old self, old complaint)
+  } else {
+    identical(@standing(), (old self).standing())
+  }
 
   token = @take_if(accepts)
   if token is none { @complain(complaint) }
@@ -130,10 +145,21 @@ pub fn Reader.expect<Mode: Owned, Kind: Owned + Copy, Problem: Owned + Copy, Com
 // gives one message, the complaint is dropped at an error token, at the end if a mode is unclosed,
 // and where a complaint already stands.
 pub fn Reader.complain(edit self, take complaint: Complaint) {
+  claim @has_complained(old self, old complaint)
+  claim @errors().size + @unclosed().size + @standing().size > 0
+  claim @place == old @place
+
   index = @stream.find_next(@place)
-  if @stream.has_mistake_at(index) or @complaints.last()?.index == index { return }
+  if @stream.has_mistake_at(index) or @has_complaint_at_next() { return }
   @complaints.push(Standing { complaint, index, serial: @made })
   @made += 1
+}
+
+// No complaint is beyond the next token, so only the last one could be there.
+fn Reader.has_complaint_at_next(self) -> Bool {
+  claim result == @standing().any(entry => entry.span == @stream.span_at(@stream.find_next(@place)))
+
+  @complaints.last()?.index == @stream.find_next(@place)
 }
 
 pub fn Reader.mark(self) -> Mark {
@@ -143,6 +169,8 @@ pub fn Reader.mark(self) -> Mark {
 // Returns to a mark's place, and drops the complaints made since. That mark and earlier ones can be
 // used again. A later mark, or another reader's, may be refused.
 pub fn Reader.go_back(edit self, mark: Mark) fails MarkRefused {
+  claim if fails { identical(self, old self) } else { (old self).continues(self) }
+
   if not @has_passed(mark) { fail MarkRefused {} }
   @place = mark.place
   @complaints.truncate(mark.standing)
@@ -164,6 +192,15 @@ fn Reader.has_passed(self, mark: Mark) -> Bool {
 pub fn Reader.diagnostics<Mode: Owned + Copy, Kind: Owned, Problem: Owned + Copy, Complaint: Owned + Copy>(
   self,
 ) -> List<Diagnostic<Mode, Problem, Complaint>> {
+  spec entries = @errors() + @unclosed() + @standing()
+
+  claim is_permutation(result, entries)
+  claim every j in 0..result.size {
+    every i in 0..j { result[i].span.start <= result[j].span.start }
+  }
+
+  claim keeps_ties(result, entries, (a, b) => a.span.start < b.span.start)
+
   var all = @stream.tokens.filter_map(token => of_error<Mode, Kind, Problem, Complaint>(token))
   for open in @stream.unclosed {
     all.push(Diagnostic { span: open.opened_by, cause: :unclosed(open.mode) })
@@ -216,4 +253,59 @@ pub spec fn Reader.has_taken(
   } else {
     identical(@taken(), earlier.taken())
   }
+}
+
+// Whether `complaint` has been added since `earlier`, or dropped if that's the rule there.
+pub spec fn Reader.has_complained(
+  self,
+  earlier: Reader<Mode, Kind, Problem, Complaint>,
+  complaint: Complaint,
+) -> Bool {
+  next = earlier.peek()
+  span = next?.span else Span { start: @stream.source.size, end: @stream.source.size }
+  is_reported = if next is some(token) { token.is_error() } else { @unclosed().size > 0 }
+  if is_reported or earlier.standing().any(entry => entry.span == span) {
+    identical(@standing(), earlier.standing())
+  } else {
+    identical(
+      @standing(),
+      earlier.standing()
+        + [Diagnostic<Mode, Problem, Complaint> { span, cause: :complaint(complaint) }],
+    )
+  }
+}
+
+// Whether this reader has only moved on and added complaints since `earlier`.
+pub spec fn Reader.continues(self, earlier: Reader<Mode, Kind, Problem, Complaint>) -> Bool {
+  identical(@stream, earlier.stream)
+    and earlier.place <= @place
+    and earlier.made <= @made
+    and earlier.complaints.size <= @complaints.size
+    and identical(@complaints[..earlier.complaints.size], earlier.complaints)
+}
+
+// An entry for each of the source's error tokens.
+pub spec fn Reader.errors(self) -> [Diagnostic<Mode, Problem, Complaint>] {
+  @stream.tokens
+    .filter(token => token.outcome is not :ok(_))
+    .map(token => Diagnostic<Mode, Problem, Complaint> {
+      span: token.span,
+      cause: if token.outcome is :failed(problem) { :failed(problem) } else { :stalled },
+    })
+}
+
+// An entry for each mode that never closes, outermost first.
+pub spec fn Reader.unclosed(self) -> [Diagnostic<Mode, Problem, Complaint>] {
+  @stream.unclosed.map(open => Diagnostic<Mode, Problem, Complaint> {
+    span: open.opened_by,
+    cause: :unclosed(open.mode),
+  })
+}
+
+// An entry for each complaint that stands.
+pub spec fn Reader.standing(self) -> [Diagnostic<Mode, Problem, Complaint>] {
+  @complaints.map(standing => Diagnostic<Mode, Problem, Complaint> {
+    span: @stream.span_at(standing.index),
+    cause: :complaint(standing.complaint),
+  })
 }

@@ -21,6 +21,7 @@ pub type Stream<Mode: Owned, Kind: Owned, Problem: Owned> {
   nesting: List<Nesting>,
 }
   claim is_tiling(@tokens, @source) and end_of(@tokens) == @source.size
+  claim are_in_order(@tokens)
   claim @nesting.size == @tokens.size and is_index(@significant, @ranks, @tokens.size)
 
 // Of the modes that were open before a token, it `kept` this many, and left `depth` open in all.
@@ -40,7 +41,7 @@ pub fn Stream.new<Mode: Owned + Copy, Kind: Owned, Problem: Owned>(
   var nesting = List<Nesting>()
   while scanner.next(recognize) is some(token) {
     invariant scanner.source == source and scanner.offset == end_of(tokens)
-    invariant is_tiling(tokens, source) and nesting.size == tokens.size
+    invariant is_tiling(tokens, source) and are_in_order(tokens) and nesting.size == tokens.size
     decreases source.size - scanner.offset
 
     nesting.push(nesting_after(token.span, scanner.open_modes))
@@ -126,6 +127,13 @@ spec fn is_tiling<Kind: Owned, Problem: Owned>(
 ) -> Bool {
   every i, token in tokens {
     token.is_piece_of(source) and token.span.start == end_of(tokens[..i])
+  }
+}
+
+// It follows that no two tokens have the same span.
+spec fn are_in_order<Kind: Owned, Problem: Owned>(tokens: [Token<Kind, Problem>]) -> Bool {
+  every j in 0..tokens.size {
+    every i in 0..j { tokens[i].span.start < tokens[j].span.start }
   }
 }
 
