@@ -6,6 +6,7 @@ import ./lexkit {
   Cursor, Diagnostic, LineIndex, OpenMode, Operators, Outcome, Reader, Scan, Scanner, Span, Token,
 }
 import ./src/cursor { has_char }
+import ./src/stream { Stream }
 
 pub data Refused { code: Int }
 
@@ -290,6 +291,37 @@ pub fn eat_while_takes_a_run(edit cursor: Cursor<Int>, accepts: fn(Char) -> Bool
   claim if cursor.peek() is some(next) { not accepts(next) }
 
   cursor.eat_while(accepts)
+}
+
+// A reader's tokens and unclosed modes are those of a scan.
+pub fn readers_have_the_scans_tokens(
+  source: Str,
+  base_mode: Int,
+  turns: [Turn],
+) -> Scan<Int, Int, Refused> {
+  require turns.size == source.size
+  claim same as scan_by_steps
+
+  stream = Stream.new(
+    source,
+    base_mode,
+    (edit cursor) => play(edit cursor, turns[cursor.start]),
+    kind => kind < 0,
+  )
+  Scan { tokens: stream.tokens, unclosed: stream.unclosed }
+}
+
+pub fn read_with_any_replies(source: Str, replies: [Reply], trivia: [Int]) -> IntReader {
+  require replies.size == source.size
+  claim never panics
+  claim terminates
+
+  IntReader.new(
+    source,
+    0,
+    (edit cursor) => give(edit cursor, replies[cursor.start]),
+    kind => trivia.has(kind),
+  )
 }
 
 pub type IntReader = Reader<Int, Int, Refused, Int>

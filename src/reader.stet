@@ -57,7 +57,10 @@ pub fn Reader.new<Mode: Owned + Copy, Kind: Owned, Problem: Owned, Complaint: Ow
   is_trivia: fn(Kind) -> Bool,
 ) -> Reader<Mode, Kind, Problem, Complaint> {
   from source
-  claim result.source() == source and result.taken().size == 0
+  claim result.source() == source and result.taken().size == 0 and result.standing().size == 0
+  claim every index, token in result.tokens() {
+    result.stream.is_trivia_at(index) == (token.outcome is :ok(kind) and is_trivia(kind))
+  }
 
   Reader {
     stream: Stream.new(source, base_mode, recognize, is_trivia),
@@ -78,11 +81,24 @@ pub fn Reader.offset(self) -> Size {
 
 // Returns the next token, or the one that's `ahead` tokens after it. Returns none past the end.
 pub fn Reader.peek(self, ahead: Size = 0) -> read Token<Kind, Problem>? {
+  claim (result is none) == (@stream.count_significant(@place, @stream.tokens.size) <= ahead)
+  claim if result is some(token) {
+    any index in @place..@stream.tokens.size {
+      identical(@stream.tokens[index], token)
+        and not @stream.is_trivia_at(index)
+        and @stream.count_significant(@place, index) == ahead
+    }
+  }
+
   @stream.tokens.get(@stream.find_next(@place, ahead))
 }
 
 // Returns the trivia from here up to the next token, or up to the end.
 pub fn Reader.trivia(self) -> [Token<Kind, Problem>] {
+  claim identical(result, @stream.tokens[@place..@place + result.size])
+    and not @stream.is_trivia_at(@place + result.size)
+  claim every index in @place..@place + result.size { @stream.is_trivia_at(index) }
+
   @stream.tokens[@place..@stream.find_next(@place)]
 }
 
@@ -116,6 +132,9 @@ pub fn Reader.skip_mode<Mode: Owned, Kind: Owned + Copy, Problem: Owned + Copy, 
   edit self,
 ) -> List<Token<Kind, Problem>> {
   claim identical(@taken(), (old self).taken() + result)
+
+  // So a parser that recovers in a loop can't get stuck.
+  claim result.size > 0 or @taken().size == @tokens().size
 
   start = @place
   @place = @stream.end_of_mode(start)

@@ -36,6 +36,9 @@ pub fn Stream.new<Mode: Owned + Copy, Kind: Owned, Problem: Owned>(
 ) -> Stream<Mode, Kind, Problem> {
   from source
   claim result.source == source
+  claim every index, token in result.tokens {
+    result.is_trivia_at(index) == (token.outcome is :ok(kind) and is_trivia(kind))
+  }
 
   var scanner = Scanner.new(source, base_mode), tokens = List<Token<Kind, Problem>>()
   var nesting = List<Nesting>()
@@ -51,6 +54,9 @@ pub fn Stream.new<Mode: Owned + Copy, Kind: Owned, Problem: Owned>(
   var significant = List<Size>(), ranks: List<Size> = [0]
   for index, token in tokens {
     invariant is_index(significant, ranks, index)
+    invariant every i, done in tokens[..index] {
+      (ranks[i + 1] == ranks[i]) == (done.outcome is :ok(kind) and is_trivia(kind))
+    }
 
     if not (token.kind() is some(kind) and is_trivia(kind)) { significant.push(index) }
     ranks.push(significant.size)
@@ -81,7 +87,18 @@ pub fn Stream.offset(self, place: Size) -> Size {
 pub fn Stream.find_next(self, place: Size, ahead: Size = 0) -> Size {
   require place <= @tokens.size
   claim place <= result <= @tokens.size
+  claim result == @tokens.size or not @is_trivia_at(result)
+  claim if result < @tokens.size {
+    @count_significant(place, result) == ahead
+  } else {
+    @count_significant(place, result) <= ahead
+  }
 
+  claim if ahead == 0 {
+    every index in place..result { @is_trivia_at(index) }
+  }
+
+  proof ranks_count(self, place, @significant.get(@ranks[place] + ahead) else @tokens.size)
   @significant.get(@ranks[place] + ahead) else @tokens.size
 }
 
@@ -106,6 +123,27 @@ pub fn Stream.has_mistake_at(self, index: Size) -> Bool {
   if @tokens.get(index) is some(token) { token.is_error() } else { not @unclosed.is_empty() }
 }
 
+pub spec fn Stream.is_trivia_at(self, index: Int) -> Bool {
+  0 <= index < @tokens.size and @ranks[index + 1] == @ranks[index]
+}
+
+// How many of the tokens between two places aren't trivia.
+pub spec fn Stream.count_significant(self, start: Int, end: Int) -> Int {
+  range_list(start, end).count(index => not @is_trivia_at(index))
+}
+
+proof fn ranks_count<Mode: Owned, Kind: Owned, Problem: Owned>(
+  stream: Stream<Mode, Kind, Problem>,
+  start: Int,
+  end: Int,
+) {
+  require 0 <= start <= end <= stream.tokens.size
+  decreases end
+  claim stream.count_significant(start, end) == stream.ranks[end] - stream.ranks[start]
+
+  if end > start { ranks_count(stream, start, end - 1) }
+}
+
 // Whether `significant` and `ranks` describe the same choice from among `size` tokens.
 spec fn is_index(significant: [Size], ranks: [Size], size: Int) -> Bool {
   size >= 0
@@ -115,6 +153,7 @@ spec fn is_index(significant: [Size], ranks: [Size], size: Int) -> Bool {
     and every later in 0..=size {
       every place in 0..later { ranks[place] <= ranks[later] }
     }
+    and every place in 0..size { ranks[place + 1] <= ranks[place] + 1 }
     and every rank, index in significant {
       index < size and ranks[index] == rank and ranks[index + 1] == rank + 1
     }
