@@ -23,9 +23,5 @@ None.
 
 ## Other rules
 - A cursor from another scan isn't refused, if my recognizer overwrites its own with one. The token ends at that cursor's offset, if that's further on and between two characters of this source, and otherwise nothing was consumed. Unless the token is stalled, this scan keeps at most as many of its own modes as that cursor kept, and adds the ones that were pushed on it.
-- A reader has the tokens that a scan gives. An error token is never trivia, and the next token is the next that isn't trivia. If nothing is taken, I don't move.
-- A complaint has the next token's span, or an empty one at the source's end. It's dropped at an error token, at the end while a mode is unclosed, and where one already stands.
-- Going back to a mark drops the complaints made since. A later mark, or another reader's, may then be refused.
-- A skip takes every token through the one that closes the innermost mode that's open at my place, or else all that's left.
-- The list is ordered by where spans start. On a tie, the error token comes first, then modes from the outermost, then the complaint.
-- Showing a span gives its position and my message, its line cut to 40 characters on each side of its start, and a line of `^`.
+- A span that starts between a CR and its LF is shown like one that starts at the CR, since neither is part of the line. Its column is still `LineIndex`'s, which counts the CR. Any other CR is shown as it is.
+- My message is shown as I gave it, so one with a line break makes more than three lines.

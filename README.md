@@ -1,6 +1,6 @@
 # lexkit
 
-The bookkeeping of a hand-written lexer, as a Stet package: a cursor with lookahead, a stack of modes, longest-match operator tables and source spans. You bring the token and mode types, and a *recognizer*, which reads one token at the cursor. Scanning always advances, and the tokens cover the input exactly, however malformed it is.
+The bookkeeping of a hand-written lexer, as a Stet package: a cursor with lookahead, a stack of modes, longest-match operator tables and source spans. You bring the token and mode types, and a *recognizer*, which reads one token at the cursor. Scanning always advances, and the tokens cover the input exactly, however malformed it is. A *reader* hands those tokens to your parser, and helps it to recover and to show what's wrong.
 
 Add it to your project with `stet add PATH/TO/lexkit local/lexkit`.
 
@@ -113,6 +113,100 @@ If your modes hold a Text or bytes, Stet won't let you keep what `rest()`, `lexe
 ## Operator tables
 Build one with `Operators.of(entries)`, or with `new()` and `add(spelling, kind)`. An empty or repeated spelling is refused. `longest_match(text)` finds the longest entry that a text starts with, and `get(spelling)` finds an exact one. Look up a keyword by `get` on a whole word, since the longest match in `iffy` would be `if`. A lookup goes through the entries that share a first byte, which suits operators and keywords, but not a dictionary.
 
+## Parsing
+A `Reader` scans the whole source when it's made, passes over trivia, and gathers your parser's complaints with the lexer's errors. This parser checks sums. After a mistake in parentheses, it carries on from where they close.
+
+```stet
+import local/lexkit { Cursor, Reader }
+
+type Kind = space | number | plus | open | close
+type Mode = top | parentheses
+type Problem = unexpected | unopened
+type Parser = Reader<Mode, Kind, Problem, Text>  // The last type is that of a complaint.
+
+fn recognize(edit cursor: Cursor<Mode>) -> Kind fails Problem {
+  if cursor.eat_run(ascii_set(" \n")) != "" { return :space }
+  if cursor.eat_run(ascii_set("0123456789")) != "" { return :number }
+  if cursor.eat("+") { return :plus }
+  if cursor.eat(")") { return if cursor.pop_mode() { :close } else { fail :unopened } }
+  if not cursor.eat("(") { fail :unexpected }
+  cursor.push_mode(:parentheses)
+  :open
+}
+
+// These return false after a mistake that they haven't recovered from.
+fn sum(edit parser: Parser) -> Bool {
+  while term(edit parser) {
+    if parser.take_if(kind => kind == :plus) is none { return true }
+  }
+
+  false
+}
+
+fn term(edit parser: Parser) -> Bool {
+  token = parser.expect(kind => kind is :number | :open, "expected a number") else return false
+  if token.kind() == :number { return true }
+  if not sum(edit parser) or parser.expect(kind => kind == :close, "expected + or )") is none {
+    _ = parser.skip_mode()
+  }
+
+  true
+}
+
+fn main() {
+  source = "(1 + + (2)) + (3 45)\n+ (6 § 7) + (8"
+  var parser = Parser.new(source, :top, recognize, kind => kind == :space)
+  if sum(edit parser) and parser.peek() is not none { parser.complain("expected +") }
+
+  for diagnostic in parser.diagnostics() {
+    message = match diagnostic.cause {
+      :failed(_) | :stalled => "this doesn't belong here"
+      :unclosed(_) => "this never closes"
+      :complaint(text) => text
+    }
+
+    Console.print(parser.show(diagnostic.span, message))
+  }
+}
+```
+```text
+1:6: expected a number
+(1 + + (2)) + (3 45)
+     ^
+1:18: expected + or )
+(1 + + (2)) + (3 45)
+                 ^^
+2:6: this doesn't belong here
++ (6 § 7) + (8
+     ^
+2:13: this never closes
++ (6 § 7) + (8
+            ^
+```
+
+*The next token* is the next one that isn't trivia, and an error token is never trivia. *Your place* is just after the last token that you took, and `offset()` gives it in bytes. `tokens()` gives all that a scan would.
+
+| To | Use | Which |
+|-|-|-|
+| Look | `peek(ahead = 0)` | gives the next token or one further on, or none past the end |
+| | `trivia()` | gives the trivia from your place up to the next token, or the end |
+| Take | `take()` | takes the next token, even an error, and passes that trivia |
+| | `take_if(test)` | does so only for a good token whose kind passes. If nothing is taken, you don't move |
+| Complain | `complain(complaint)` | complains at the next token's span, or else at an empty one at the source's end |
+| | `expect(test, complaint)` | is `take_if`, and complains if that takes nothing |
+| Backtrack | `mark()`, and later `go_back(mark)` | returns to that place, and drops the complaints made since |
+| Recover | `skip_mode()` | takes and returns every token, trivia too, through the one that closes the innermost mode that's open at your place |
+| Report | `diagnostics()` | lists the whole source's error tokens and unclosed modes, and your complaints |
+| | `show(span, message)` | gives three lines, as above. `LineIndex` has it too |
+
+- **One mistake gives one message.** A complaint is dropped at an error token, at the end if a mode is unclosed, and where one already stands.
+- **A mark can be used again,** until you go back to an earlier one. After that, or if it's another reader's, `go_back` may fail with `MarkRefused`, and then changes nothing. It never moves forward. Readers have no identity, so another's mark that happens to fit is used as if it were this one's.
+- **A skip passes over nested modes.** Trivia or a failure can close the mode, as can a token that pops it and pushes another. If it never closes, or none is open, the skip goes to the source's end.
+- **The list is ordered by where spans start.** An unclosed mode has its opener's span. On a tie, the error token comes first, then modes from the outermost, then the complaint.
+- **`show` leaves out the line's LF or CR LF,** and keeps 40 characters before the span's start and 40 from there on, with `…` for a part that's cut. There's a `^` for each of the span's characters that's shown, and at least one. The span has to be whole characters of the source, or it panics.
+- **Looking, taking, marking and showing take constant time,** apart from copying the token that's taken. Going back takes time only for the complaints that it drops, and a skip for the tokens that it returns. `diagnostics()` goes through every token, so don't call it for each one.
+- If your complaints or other types hold a Text, Stet won't let you use a peeked token's `text` once the reader changes. Use the token that `take` returns. To keep trivia, write `copy reader.trivia()`.
+
 ## What's proved
 **Scanning**
 - Every token covers at least one whole character, the spans tile the source, and joining the tokens' text gives it back. `scan` ends without a panic, if each call of the recognizer does.
@@ -132,19 +226,29 @@ Build one with `Operators.of(entries)`, or with `new()` and `add(spelling, kind)
 - A table holds exactly the entries that were added, refuses only empty and repeated spellings, and picks the longest match, in whatever order they were added. `eat_operator` consumes just that match.
 - A `LineIndex` gives the line and column that counting from the start would.
 
+**The reader**
+- Its tokens and unclosed modes are a scan's, and nothing that a parser does changes them. A token is trivia exactly if it's good and passes your test.
+- `peek` and `trivia` give what the table above says. They can't change the reader, since they only have read access.
+- `take`, `take_if` and `expect` take the next token exactly when they should, along with what `trivia` gave, and otherwise don't move. `skip_mode` takes just the tokens that it returns, and at least one if any is left.
+- After any calls at all, the tokens that have been taken join to give the source up to `offset()`.
+- A complaint has the span given above, and is dropped in just those three cases. Either way the list isn't empty afterwards, unless you go back to before it.
+- A mark is never refused unless you've gone back past it, and going back restores its place and its complaints. A refusal changes nothing, and no mark moves a reader forward.
+- The list has each error token, unclosed mode and standing complaint exactly once, in the order given above, and nothing else.
+
 ### Where the proofs stop
 The proofs are for the types in proved.stet and the demos, and the laws in proved.stet use Ints for modes and kinds. Those laws use two stand-ins for your recognizer:
 - One may leave any cursor at all, even one on another source, and return or fail as it likes. It covers the tiling, that `scan` ends, a Scanner's outcomes, and `peek`.
 - The other may consume any whole characters, make any pushes and pops, and return or fail, differently at each offset. It covers the open modes, and the outcomes that `scan` hands on.
 
-What `eat_if` and `eat_while` accept is proved for any test that has no state or effects.
+What `eat_if`, `eat_while` and a reader accept is proved for any test that has no state or effects. That a reader has a scan's tokens is proved for the second stand-in, and of the internal `Stream` that `Reader.new` makes and keeps.
 
 ### Only tested
 - That `scan` calls the recognizer just once for each token, and that `eat_if` and `eat_while` ask their test just once about each character.
 - Backtracking, which of the two errors a table gives, and the text of errors and positions.
-- Speed: test/large.stet scans millions of tokens and two million nested modes, has failures push and pop at that depth, and looks ahead in the two ways advised above.
-- The demos, and the two examples above, which test/import.sh runs in a new project after `stet add`.
+- Where `skip_mode` stops, and the lines that `show` gives. tests/reader_model.tests and tests/showing.tests compare those with plain models.
+- Speed: test/large.stet scans millions of tokens and two million nested modes, has failures push and pop at that depth, and looks ahead in the two ways advised above. test/large_reader.stet looks, takes, goes back, skips and shows a million modes deep.
+- The demos, and the three examples above, which test/import.sh runs in a new project after `stet add`.
 
 tests/model.tests also compares scans with a plain model, and tests/cursor.tests compares the cursor with a list of characters.
 
-That an offset given to `position` is between two characters of the source is checked at run time.
+That an offset given to `position`, and each end of a span given to `show`, is between two characters of the source is checked at run time.
