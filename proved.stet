@@ -311,6 +311,8 @@ pub fn readers_have_the_scans_tokens(
   Scan { tokens: stream.tokens, unclosed: stream.unclosed }
 }
 
+// Making a reader ends without a panic, whatever the recognizer does and whichever kinds are
+// trivia.
 pub fn read_with_any_replies(source: Str, replies: [Reply], trivia: [Int]) -> IntReader {
   require replies.size == source.size
   claim never panics

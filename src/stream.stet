@@ -28,6 +28,7 @@ pub type Stream<Mode: Owned, Kind: Owned, Problem: Owned> {
 // The depth alone wouldn't show that a token popped one mode and pushed another.
 data Nesting { kept: Size, depth: Size }
 
+// Scans as `scan` does. It has its own loop, since a Scan doesn't say where modes close.
 pub fn Stream.new<Mode: Owned + Copy, Kind: Owned, Problem: Owned>(
   source: Str,
   take base_mode: Mode,
@@ -98,8 +99,9 @@ pub fn Stream.find_next(self, place: Size, ahead: Size = 0) -> Size {
     every index in place..result { @is_trivia_at(index) }
   }
 
-  proof ranks_count(self, place, @significant.get(@ranks[place] + ahead) else @tokens.size)
-  @significant.get(@ranks[place] + ahead) else @tokens.size
+  found = @significant.get(@ranks[place] + ahead) else @tokens.size
+  proof ranks_count(self, place, found)
+  found
 }
 
 // Returns the place after the token that closes the innermost mode that's open at `place`. If
