@@ -221,11 +221,15 @@ pub fn Reader.diagnostics<Mode: Owned + Copy, Kind: Owned, Problem: Owned + Copy
   claim keeps_ties(result, entries, (a, b) => a.span.start < b.span.start)
 
   var all = @stream.tokens.filter_map(token => of_error<Mode, Kind, Problem, Complaint>(token))
-  for open in @stream.unclosed {
+  for done, open in @stream.unclosed {
+    invariant identical(all, @errors() + @unclosed()[..done])
+
     all.push(Diagnostic { span: open.opened_by, cause: :unclosed(open.mode) })
   }
 
-  for standing in @complaints {
+  for done, standing in @complaints {
+    invariant identical(all, @errors() + @unclosed() + @standing()[..done])
+
     all.push(Diagnostic {
       span: @stream.span_at(standing.index),
       cause: :complaint(standing.complaint),
