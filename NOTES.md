@@ -1,7 +1,7 @@
 # Notes
 
 ## Open questions
-None.
+- If a failure opens a mode that never closes, and is then joined into a run, which span should that mode have? Rules 6 and 11 say the span of the token that opened it, and the ticket says that unclosed modes are the same as without joining. To keep both, "the token" is taken to be the one failure, before it was joined. So that span may be only a part of the joined token's. The other choice is the whole run's span.
 
 ## Rules that must always hold
 1. Scanning always advances: every token covers at least one whole character, whatever my recognizer does, even to the modes as it fails.
@@ -20,8 +20,12 @@ None.
 14. The tokens that I've taken from a reader, with their trivia, join to give the source up to my place, however I skip and go back.
 15. Looking ahead in a reader changes nothing.
 16. Looking, taking, marking, going back and showing don't slow down as the source gets longer or more deeply nested.
+17. Joining errors never hides a mistake or makes one up. A character is in an error token exactly if it was without joining, and with the same outcome.
+18. When I ask for joining, no two neighbouring tokens are left that could be joined. They could be if both are stalled, or both failed with equal problems, and the second doesn't start a line.
+19. Joining errors changes nothing else. My recognizer is called just as it is without joining, and the good tokens and the unclosed modes are the same, spans included.
 
 ## Other rules
 - A cursor from another scan isn't refused, if my recognizer overwrites its own with one. The token ends at that cursor's offset, if that's further on and between two characters of this source, and otherwise nothing was consumed. Unless the token is stalled, this scan keeps at most as many of its own modes as that cursor kept, and adds the ones that were pushed on it.
 - A span that starts between a CR and its LF is shown like one that starts at the CR, since neither is part of the line. Its column is still `LineIndex`'s, which counts the CR. Any other CR is shown as it is.
 - My message is shown as I gave it, so one with a line break makes more than three lines.
+- Problems are compared with `==`. So one that isn't equal to itself, such as a NaN, is never joined. A run keeps its first part's problem, and each later part is compared with that one.
