@@ -8,6 +8,7 @@ must only panic explicitly
 
 import ./src/cursor
 import ./src/diagnostic
+import ./src/joining { join_errors }
 import ./src/lines
 import ./src/operators
 import ./src/reader
@@ -89,6 +90,22 @@ pub fn scan<Mode: Owned + Copy, Kind: Owned, Problem: Owned>(
   }
 
   Scan { tokens, unclosed: scanner.open_modes }
+}
+
+// Scans as `scan` does, and then makes one error token of each run of errors. An error is joined to
+// the one just before it if both stalled, or both failed with equal problems, unless it starts a
+// line. The unclosed modes are `scan`'s, so one that was opened inside a run has its part's span.
+//
+// This isn't an option of `scan`, since that would need every user's Problem to be Equal.
+pub fn scan_joined<Mode: Owned + Copy, Kind: Owned, Problem: Owned + Equal>(
+  source: Str,
+  take base_mode: Mode,
+  recognize: fn(edit Cursor<Mode>) -> Kind fails Problem,
+) -> Scan<Mode, Kind, Problem> {
+  from source
+
+  Scan { tokens, unclosed } = take scan(source, base_mode, recognize)
+  Scan { tokens: join_errors(source, tokens), unclosed }
 }
 
 // Where these tokens stop, which is where the next one has to start.
