@@ -68,6 +68,21 @@ pub fn Reader.new<Mode: Owned + Copy, Kind: Owned, Problem: Owned, Complaint: Ow
   }
 }
 
+// The same, but with each run of errors joined into one token, as `scan_joined` does.
+pub fn Reader.new_joined<Mode: Owned + Copy, Kind: Owned, Problem: Owned + Equal, Complaint: Owned>(
+  source: Str,
+  take base_mode: Mode,
+  recognize: fn(edit Cursor<Mode>) -> Kind fails Problem,
+  is_trivia: fn(Kind) -> Bool,
+) -> Reader<Mode, Kind, Problem, Complaint> {
+  from source
+
+  Reader {
+    stream: Stream.new_joined(source, base_mode, recognize, is_trivia),
+    lines: LineIndex.new(source),
+  }
+}
+
 // Returns all of the source's tokens, trivia included, wherever the reader is.
 pub fn Reader.tokens(self) -> [Token<Kind, Problem>] { @stream.tokens }
 

@@ -4,6 +4,7 @@ must only panic explicitly
 
 import ../lexkit { end_of }
 import ./cursor { Cursor, OpenMode }
+import ./joining { join_or_push }
 import ./scanner { Scanner }
 import ./span { Span }
 import ./token { Token }
@@ -28,7 +29,13 @@ pub type Stream<Mode: Owned, Kind: Owned, Problem: Owned> {
 // The depth alone wouldn't show that a token popped one mode and pushed another.
 data Nesting { kept: Size, depth: Size }
 
-// Scans as `scan` does. It has its own loop, since a Scan doesn't say where modes close.
+// A scan, with what each token did to the modes.
+data NestedScan<Mode: Owned, Kind: Owned, Problem: Owned> {
+  tokens: List<Token<Kind, Problem>>,
+  nesting: List<Nesting>,
+  unclosed: List<OpenMode<Mode>>,
+}
+
 pub fn Stream.new<Mode: Owned + Copy, Kind: Owned, Problem: Owned>(
   source: Str,
   take base_mode: Mode,
@@ -41,6 +48,29 @@ pub fn Stream.new<Mode: Owned + Copy, Kind: Owned, Problem: Owned>(
     result.is_trivia_at(index) == (token.outcome is :ok(kind) and is_trivia(kind))
   }
 
+  Stream.of(source, scan_nested(source, base_mode, recognize), is_trivia)
+}
+
+// The same, with each run of errors joined.
+pub fn Stream.new_joined<Mode: Owned + Copy, Kind: Owned, Problem: Owned + Equal>(
+  source: Str,
+  take base_mode: Mode,
+  recognize: fn(edit Cursor<Mode>) -> Kind fails Problem,
+  is_trivia: fn(Kind) -> Bool,
+) -> Stream<Mode, Kind, Problem> {
+  from source
+
+  Stream.of(source, join_nested(source, scan_nested(source, base_mode, recognize)), is_trivia)
+}
+
+// Scans as `scan` does. It has its own loop, since a Scan doesn't say where modes close.
+fn scan_nested<Mode: Owned + Copy, Kind: Owned, Problem: Owned>(
+  source: Str,
+  take base_mode: Mode,
+  recognize: fn(edit Cursor<Mode>) -> Kind fails Problem,
+) -> NestedScan<Mode, Kind, Problem> {
+  from source
+
   var scanner = Scanner.new(source, base_mode), tokens = List<Token<Kind, Problem>>()
   var nesting = List<Nesting>()
   while scanner.next(recognize) is some(token) {
@@ -52,6 +82,39 @@ pub fn Stream.new<Mode: Owned + Copy, Kind: Owned, Problem: Owned>(
     tokens.push(token)
   }
 
+  NestedScan { tokens, nesting, unclosed: scanner.open_modes }
+}
+
+// Joins errors as join_errors does. A run closes every mode that one of its parts closed, and
+// leaves open what its last part did.
+fn join_nested<Mode: Owned, Kind: Owned, Problem: Owned + Equal>(
+  source: Str,
+  take parts: NestedScan<Mode, Kind, Problem>,
+) -> NestedScan<Mode, Kind, Problem> {
+  from source, parts
+
+  var tokens = List<Token<Kind, Problem>>(), nesting = List<Nesting>()
+  for index, part in take parts.tokens {
+    step = parts.nesting[index]
+    if join_or_push(edit tokens, part, source) {
+      edit run = nesting[nesting.size - 1]
+      run = Nesting { kept: min(run.kept, step.kept), depth: step.depth }
+    } else {
+      nesting.push(step)
+    }
+  }
+
+  NestedScan { tokens, nesting, unclosed: parts.unclosed }
+}
+
+fn Stream.of(
+  source: Str,
+  take scan: NestedScan<Mode, Kind, Problem>,
+  is_trivia: fn(Kind) -> Bool,
+) -> Stream<Mode, Kind, Problem> {
+  from source, scan
+
+  NestedScan { tokens, nesting, unclosed } = take scan
   var significant = List<Size>(), ranks: List<Size> = [0]
   for index, token in tokens {
     invariant is_index(significant, ranks, index)
@@ -63,7 +126,7 @@ pub fn Stream.new<Mode: Owned + Copy, Kind: Owned, Problem: Owned>(
     ranks.push(significant.size)
   }
 
-  Stream { source, tokens, unclosed: scanner.open_modes, significant, ranks, nesting }
+  Stream { source, tokens, unclosed, significant, ranks, nesting }
 }
 
 // The modes that a token pushed are the innermost ones, and have its span.

@@ -1,5 +1,5 @@
 // Scanning with one error token for each run of junk.
-import lexkit { Cursor, OpenMode, Span, scan, scan_joined }
+import lexkit { Cursor, OpenMode, Reader, Span, scan, scan_joined }
 import ./junk { Mode, described, recognize }
 
 fn joined(source: Str) -> List<Text> { described(scan_joined(source, Mode.top, recognize).tokens) }
@@ -75,6 +75,7 @@ fn weigh(edit cursor: Cursor<()>) -> Opaque fails Weighed {
 
 test "without joining, problems needn't be comparable" {
   expect scan("ab", (), fail_opaquely).tokens.size == 2
+  expect Reader<(), Bool, Opaque, Text>.new("ab", (), fail_opaquely, _ => false).tokens().size == 2
 }
 
 test "problems are compared by all that they hold, and kinds aren't compared" {
