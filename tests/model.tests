@@ -1,5 +1,5 @@
 // Compares the package with a plain model, under recognizers that do anything at all.
-import lexkit { Cursor, OpenMode, Scanner, Span }
+import lexkit { Cursor, OpenMode, Reader, Scanner, Span, Token }
 
 type Move = eat | push(u8) | pop
 data Turn { moves: List<Move>, should_fail: Bool }
@@ -59,19 +59,56 @@ fn model(source: Str, turns: [Turn]) -> (List<Piece>, List<OpenMode<u8>>) {
   (pieces, open)
 }
 
+fn pieces_of(tokens: [Token<u8, Refused>]) -> List<Piece> {
+  tokens.map(token => Piece { outcome: token.outcome, text: token.text, span: token.span })
+}
+
 test "a scan agrees with the model" (source: Text, turns: List<Turn>) {
   result =
     lexkit.scan(source, u8(0), (edit cursor) => play(edit cursor, turn_at(turns, cursor.start)))
   (pieces, open) = model(source, turns)
-  expect result.tokens.map(token => Piece {
-    outcome: token.outcome,
-    text: token.text,
-    span: token.span,
-  }) == pieces
-
+  expect pieces_of(result.tokens) == pieces
   expect result.unclosed == open
   expect result.is_clean() == (open.is_empty() and pieces.all(piece => piece.outcome is :ok(_)))
   expect result.tokens.map(token => token.text).join("") == source
+}
+
+// Joins one pair at a time, from the end.
+fn joined(source: Str, take parts: List<Piece>) -> List<Piece> {
+  lines = lexkit.LineIndex.new(source)
+  var pieces = parts
+  for at in reverse 1..max(pieces.size, 1) {
+    if pieces[at].outcome is :ok(_) or pieces[at].outcome != pieces[at - 1].outcome { continue }
+    if lines.position(pieces[at].span.start).column == 1 { continue }
+    second = pieces.remove(at)
+    pieces[at - 1].text.add(second.text)
+    pieces[at - 1].span.end = second.span.end
+  }
+
+  pieces
+}
+
+test "a scan and a reader that join errors agree with the model" (
+  lines: List<Text>,
+  turns: List<Turn>,
+) {
+  source = lines.join(each("\n", "\r\n", "\r"))
+  result = lexkit.scan_joined(
+    source,
+    u8(0),
+    (edit cursor) => play(edit cursor, turn_at(turns, cursor.start)),
+  )
+  (parts, open) = model(source, turns)
+  expect pieces_of(result.tokens) == joined(source, parts) and result.unclosed == open
+  expect result.is_clean() == (open.is_empty() and parts.all(part => part.outcome is :ok(_)))
+
+  reader = Reader<u8, u8, Refused, Int>.new_joined(
+    source,
+    0,
+    (edit cursor) => play(edit cursor, turn_at(turns, cursor.start)),
+    kind => kind == 0,
+  )
+  expect reader.tokens() == result.tokens
 }
 
 test "peeking, even with another recognizer, doesn't change what comes next" (

@@ -19,8 +19,17 @@ fn play(edit cursor: Cursor<Int>, piece: Piece) -> Role fails Problem {
 type Subject = Reader<Int, Role, Problem, Int>
 type Entry = Diagnostic<Int, Problem, Int>
 
-fn reader_of(source: Str, pieces: [Piece]) -> Subject {
+fn reader_of(source: Str, pieces: [Piece], is_joining: Bool) -> Subject {
   from source
+
+  if is_joining {
+    return Subject.new_joined(
+      source,
+      -1,
+      (edit cursor) => play(edit cursor, pieces[cursor.start / 2]),
+      role => role == :trivia,
+    )
+  }
 
   Subject.new(
     source,
@@ -31,12 +40,37 @@ fn reader_of(source: Str, pieces: [Piece]) -> Subject {
 }
 
 // It has no indexes, and works out each answer from the pieces. A copy of it serves as a mark.
-data Model { pieces: List<Piece>, place: Size = 0, complaints: List<(Span, Int)> = [] }
+// Its place counts pieces, and a token is known by its first piece.
+data Model {
+  pieces: List<Piece>,
+  is_joining: Bool,
+  place: Size = 0,
+  complaints: List<(Span, Int)> = [],
+}
 
 fn span_at(index: Size) -> Span { Span { start: 2 * index, end: 2 * index + 2 } }
 
-fn spans(start: Size, end: Size) -> List<Span> {
-  List.filled_by(end - start, i => span_at(start + i))
+// Whether this piece is joined to the one before it.
+fn Model.is_joined(self, index: Size) -> Bool {
+  @is_joining
+    and 0 < index < @pieces.size
+    and @pieces[index].role is :failure | :stall
+    and @pieces[index].role == @pieces[index - 1].role
+}
+
+fn Model.token_at(self, index: Size) -> Span {
+  var end = index + 1
+  while @is_joined(end) { end += 1 }
+  Span { start: 2 * index, end: 2 * end }
+}
+
+fn Model.spans(self, start: Size, end: Size) -> List<Span> {
+  var spans = List<Span>()
+  for index in start..end {
+    if not @is_joined(index) { spans.push(@token_at(index)) }
+  }
+
+  spans
 }
 
 fn Model.open_at(self, place: Size) -> List<OpenMode<Int>> {
@@ -53,7 +87,7 @@ fn Model.open_at(self, place: Size) -> List<OpenMode<Int>> {
 fn Model.upcoming(self) -> List<Size> {
   var indexes = List<Size>()
   for index in @place..@pieces.size {
-    if @pieces[index].role != :trivia { indexes.push(index) }
+    if @pieces[index].role != :trivia and not @is_joined(index) { indexes.push(index) }
   }
 
   indexes
@@ -62,14 +96,16 @@ fn Model.upcoming(self) -> List<Size> {
 fn Model.take_any_of(edit self, roles: [Role]) -> Span? {
   next = try @upcoming().first()
   if not roles.has(@pieces[next].role) { return none }
-  @place = next + 1
-  span_at(next)
+  span = @token_at(next)
+  @place = span.end / 2
+  span
 }
 
 fn Model.skip(edit self) {
   mode = @open_at(@place).last()
   while @place < @pieces.size {
     @place += 1
+    if @is_joined(@place) { continue }
     if mode is some(open) and not @open_at(@place).has(open) { return }
   }
 }
@@ -91,8 +127,14 @@ fn Model.list(self) -> List<Entry> {
   unclosed = @open_at(@pieces.size)
   for index in 0..=@pieces.size {
     span = span_at(index)
-    if @pieces.get(index)?.role == :failure { list.push(Entry { span, cause: :failed(:refused) }) }
-    if @pieces.get(index)?.role == :stall { list.push(Entry { span, cause: :stalled }) }
+    if @pieces.get(index)?.role is some(role) and not @is_joined(index) {
+      if role == :failure {
+        list.push(Entry { span: @token_at(index), cause: :failed(:refused) })
+      }
+
+      if role == :stall { list.push(Entry { span: @token_at(index), cause: :stalled }) }
+    }
+
     for open in unclosed {
       if open.opened_by == span { list.push(Entry { span, cause: :unclosed(open.mode) }) }
     }
@@ -113,8 +155,21 @@ data Saved { mark: Mark, model: Model, text: Text, has_complained: Bool, is_late
 fn text_of(tokens: [Token<Role, Problem>]) -> Text { tokens.map(token => token.text).join("") }
 
 test "a reader agrees with the model" (pieces: List<Piece>, steps: List<Step>) {
+  expect_agreement(pieces, steps, is_joining: false)
+}
+
+test "a reader that joins errors agrees with the model" (pieces: List<Piece>, steps: List<Step>) {
+  expect_agreement(pieces, steps, is_joining: true)
+
+  // Few of the drawn failures are neighbours, so this makes more runs that change modes.
+  junk =
+    pieces.map(piece => if piece.role == :plus { Piece { ..piece, role: :failure } } else { piece })
+  expect_agreement(junk, steps, is_joining: true)
+}
+
+fn expect_agreement(pieces: [Piece], steps: [Step], is_joining: Bool) {
   source = "é".repeat(pieces.size)
-  var reader = reader_of(source, pieces), model = Model { pieces }
+  var reader = reader_of(source, pieces, is_joining), model = Model { pieces, is_joining }
   var marks = List<Saved>(), text = "", has_complained = false
   for number, step in steps {
     trivia = text_of(reader.trivia())
@@ -145,7 +200,7 @@ test "a reader agrees with the model" (pieces: List<Piece>, steps: List<Step>) {
         start = model.place
         skipped = reader.skip_mode()
         model.skip()
-        expect skipped.map(token => token.span) == spans(start, model.place)
+        expect skipped.map(token => token.span) == model.spans(start, model.place)
         text.add(text_of(skipped))
       }
       :mark => marks.push(Saved { mark: reader.mark(), model, text, has_complained })
@@ -179,10 +234,10 @@ fn has_gone_back(edit reader: Subject, mark: Mark) -> Bool {
 fn expect_same_view(reader: Subject, model: Model) {
   upcoming = model.upcoming()
   for ahead in 0..=upcoming.size {
-    expect reader.peek(ahead)?.span == upcoming.get(ahead).map(index => span_at(index))
+    expect reader.peek(ahead)?.span == upcoming.get(ahead).map(index => model.token_at(index))
   }
 
   expect reader.trivia().map(token => token.span)
-    == spans(model.place, upcoming.first() else model.pieces.size)
+    == model.spans(model.place, upcoming.first() else model.pieces.size)
   expect reader.diagnostics() == model.list()
 }
