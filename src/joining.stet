@@ -3,7 +3,8 @@
 
 must only panic explicitly
 
-import ./token { Token }
+import ../lexkit { end_of }
+import ./token { Token, is_tiling }
 
 // Returns a scan's tokens, with each run of errors joined.
 pub fn join_errors<Kind: Owned, Problem: Owned + Equal>(
@@ -11,9 +12,16 @@ pub fn join_errors<Kind: Owned, Problem: Owned + Equal>(
   take parts: List<Token<Kind, Problem>>,
 ) -> List<Token<Kind, Problem>> {
   from source, parts
+  proved require is_tiling(parts, source)
+  claim is_tiling(result, source) and end_of(result) == end_of(old parts)
 
   var tokens = List<Token<Kind, Problem>>()
-  for part in take parts { _ = join_or_push(edit tokens, part, source) }
+  for done, part in take parts {
+    invariant is_tiling(tokens, source) and end_of(tokens) == end_of((old parts)[..done])
+
+    _ = join_or_push(edit tokens, part, source)
+  }
+
   tokens
 }
 
@@ -24,6 +32,9 @@ pub fn join_or_push<Kind: Owned, Problem: Owned + Equal>(
   source: Str,
 ) -> Bool {
   from source, part
+  proved require is_tiling(tokens, source)
+  proved require part.is_piece_of(source) and part.span.start == end_of(tokens)
+  claim is_tiling(tokens, source) and end_of(tokens) == old part.span.end
 
   if edit tokens.last() is some(run) and can_join(run, part) {
     run.span.end = part.span.end

@@ -76,6 +76,10 @@ pub fn Reader.new_joined<Mode: Owned + Copy, Kind: Owned, Problem: Owned + Equal
   is_trivia: fn(Kind) -> Bool,
 ) -> Reader<Mode, Kind, Problem, Complaint> {
   from source
+  claim result.source() == source and result.taken().size == 0 and result.standing().size == 0
+  claim every index, token in result.tokens() {
+    result.stream.is_trivia_at(index) == (token.outcome is :ok(kind) and is_trivia(kind))
+  }
 
   Reader {
     stream: Stream.new_joined(source, base_mode, recognize, is_trivia),

@@ -7,7 +7,7 @@ import ./cursor { Cursor, OpenMode }
 import ./joining { join_or_push }
 import ./scanner { Scanner }
 import ./span { Span }
-import ./token { Token }
+import ./token { Token, are_in_order, is_tiling }
 
 // A stream never changes. A place in it is the number of tokens before that place, trivia included.
 pub type Stream<Mode: Owned, Kind: Owned, Problem: Owned> {
@@ -30,11 +30,14 @@ pub type Stream<Mode: Owned, Kind: Owned, Problem: Owned> {
 data Nesting { kept: Size, depth: Size }
 
 // A scan, with what each token did to the modes.
-data NestedScan<Mode: Owned, Kind: Owned, Problem: Owned> {
+type NestedScan<Mode: Owned, Kind: Owned, Problem: Owned> {
+  source: Str,
   tokens: List<Token<Kind, Problem>>,
   nesting: List<Nesting>,
   unclosed: List<OpenMode<Mode>>,
 }
+  claim is_tiling(@tokens, @source) and end_of(@tokens) == @source.size
+  claim are_in_order(@tokens) and @nesting.size == @tokens.size
 
 pub fn Stream.new<Mode: Owned + Copy, Kind: Owned, Problem: Owned>(
   source: Str,
@@ -48,7 +51,7 @@ pub fn Stream.new<Mode: Owned + Copy, Kind: Owned, Problem: Owned>(
     result.is_trivia_at(index) == (token.outcome is :ok(kind) and is_trivia(kind))
   }
 
-  Stream.of(source, scan_nested(source, base_mode, recognize), is_trivia)
+  Stream.of(scan_nested(source, base_mode, recognize), is_trivia)
 }
 
 // The same, with each run of errors joined.
@@ -59,8 +62,12 @@ pub fn Stream.new_joined<Mode: Owned + Copy, Kind: Owned, Problem: Owned + Equal
   is_trivia: fn(Kind) -> Bool,
 ) -> Stream<Mode, Kind, Problem> {
   from source
+  claim result.source == source
+  claim every index, token in result.tokens {
+    result.is_trivia_at(index) == (token.outcome is :ok(kind) and is_trivia(kind))
+  }
 
-  Stream.of(source, join_nested(source, scan_nested(source, base_mode, recognize)), is_trivia)
+  Stream.of(join_nested(scan_nested(source, base_mode, recognize)), is_trivia)
 }
 
 // Scans as `scan` does. It has its own loop, since a Scan doesn't say where modes close.
@@ -82,19 +89,22 @@ fn scan_nested<Mode: Owned + Copy, Kind: Owned, Problem: Owned>(
     tokens.push(token)
   }
 
-  NestedScan { tokens, nesting, unclosed: scanner.open_modes }
+  NestedScan { source, tokens, nesting, unclosed: scanner.open_modes }
 }
 
 // Joins errors as join_errors does. A run closes every mode that one of its parts closed, and
 // leaves open what its last part did.
 fn join_nested<Mode: Owned, Kind: Owned, Problem: Owned + Equal>(
-  source: Str,
   take parts: NestedScan<Mode, Kind, Problem>,
 ) -> NestedScan<Mode, Kind, Problem> {
-  from source, parts
+  from parts
 
+  source = parts.source
   var tokens = List<Token<Kind, Problem>>(), nesting = List<Nesting>()
   for index, part in take parts.tokens {
+    invariant is_tiling(tokens, source) and end_of(tokens) == end_of((old parts).tokens[..index])
+    invariant are_in_order(tokens) and nesting.size == tokens.size
+
     step = parts.nesting[index]
     if join_or_push(edit tokens, part, source) {
       edit run = nesting[nesting.size - 1]
@@ -104,17 +114,16 @@ fn join_nested<Mode: Owned, Kind: Owned, Problem: Owned + Equal>(
     }
   }
 
-  NestedScan { tokens, nesting, unclosed: parts.unclosed }
+  NestedScan { source, tokens, nesting, unclosed: parts.unclosed }
 }
 
 fn Stream.of(
-  source: Str,
   take scan: NestedScan<Mode, Kind, Problem>,
   is_trivia: fn(Kind) -> Bool,
 ) -> Stream<Mode, Kind, Problem> {
-  from source, scan
+  from scan
 
-  NestedScan { tokens, nesting, unclosed } = take scan
+  NestedScan { source, tokens, nesting, unclosed } = take scan
   var significant = List<Size>(), ranks: List<Size> = [0]
   for index, token in tokens {
     invariant is_index(significant, ranks, index)
@@ -222,23 +231,6 @@ spec fn is_index(significant: [Size], ranks: [Size], size: Int) -> Bool {
     and every rank, index in significant {
       index < size and ranks[index] == rank and ranks[index + 1] == rank + 1
     }
-}
-
-// Whether each token is a piece of `source`, and starts where the one before it ends.
-spec fn is_tiling<Kind: Owned, Problem: Owned>(
-  tokens: [Token<Kind, Problem>],
-  source: Str,
-) -> Bool {
-  every i, token in tokens {
-    token.is_piece_of(source) and token.span.start == end_of(tokens[..i])
-  }
-}
-
-// It follows that no two tokens have the same span.
-spec fn are_in_order<Kind: Owned, Problem: Owned>(tokens: [Token<Kind, Problem>]) -> Bool {
-  every j in 0..tokens.size {
-    every i in 0..j { tokens[i].span.start < tokens[j].span.start }
-  }
 }
 
 proof fn tokens_join<Mode: Owned, Kind: Owned, Problem: Owned>(
