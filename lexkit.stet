@@ -8,13 +8,13 @@ must only panic explicitly
 
 import ./src/cursor
 import ./src/diagnostic
-import ./src/joining { join_errors }
+import ./src/joining { is_fully_joined, join_errors }
 import ./src/lines
 import ./src/operators
 import ./src/reader
 import ./src/scanner
 import ./src/span
-import ./src/token
+import ./src/token { is_tiling }
 
 pub type Cursor<Mode: Owned> = cursor.Cursor<Mode>
 pub type OpenMode<Mode: Owned> = cursor.OpenMode<Mode>
@@ -103,6 +103,8 @@ pub fn scan_joined<Mode: Owned + Copy, Kind: Owned, Problem: Owned + Equal>(
   recognize: fn(edit Cursor<Mode>) -> Kind fails Problem,
 ) -> Scan<Mode, Kind, Problem> {
   from source
+  claim is_tiling(result.tokens, source) and end_of(result.tokens) == source.size
+  claim is_fully_joined(result.tokens, source)
 
   Scan { tokens, unclosed } = take scan(source, base_mode, recognize)
   Scan { tokens: join_errors(source, tokens), unclosed }
