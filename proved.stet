@@ -6,7 +6,9 @@ import ./lexkit {
   Cursor, Diagnostic, LineIndex, OpenMode, Operators, Outcome, Reader, Scan, Scanner, Span, Token,
 }
 import ./src/cursor { has_char }
+import ./src/joining { join_errors }
 import ./src/stream { Stream }
+import ./src/token { is_tiling }
 
 pub data Refused { code: Int }
 
@@ -266,6 +268,50 @@ pub fn failures_are_never_clean(source: Str, turns: [Turn]) -> Bool {
   not scan.is_clean() or scan.tokens.all(token => not turns[token.span.start].should_fail)
 }
 
+// `scan_joined` is `scan` and then `join_errors`, so its unclosed modes are `scan`'s.
+pub fn joining_follows_a_scan(
+  source: Str,
+  base_mode: Int,
+  turns: [Turn],
+) -> Scan<Int, Int, Refused> {
+  require turns.size == source.size
+  claim same as scan_then_join
+
+  lexkit.scan_joined(source, base_mode, (edit cursor) => play(edit cursor, turns[cursor.start]))
+}
+
+fn scan_then_join(source: Str, base_mode: Int, turns: [Turn]) -> Scan<Int, Int, Refused> {
+  require turns.size == source.size
+  claim never panics
+  claim terminates
+
+  plain = lexkit.scan(source, base_mode, (edit cursor) => play(edit cursor, turns[cursor.start]))
+  Scan { tokens: join_errors(source, plain.tokens), unclosed: plain.unclosed }
+}
+
+// Joining never hides a mistake or makes one up. Every byte is in a token with the outcome that it
+// had without joining.
+pub fn joining_keeps_each_outcome(
+  source: Str,
+  parts: List<Token<Int, Refused>>,
+) -> List<Token<Int, Refused>> {
+  proved require is_tiling(parts, source)
+  claim is_tiling(result, source) and lexkit.end_of(result) == lexkit.end_of(parts)
+  claim every offset: Int {
+    every token in result {
+      every part in parts {
+        if covers(token, offset) and covers(part, offset) { token.outcome == part.outcome }
+      }
+    }
+  }
+
+  join_errors(source, parts)
+}
+
+spec fn covers(token: Token<Int, Refused>, offset: Int) -> Bool {
+  token.span.start <= offset < token.span.end
+}
+
 // Two tables with the same entries give the same match, whatever order those were added in.
 pub fn order_is_ignored(a: [(Str, Int)], b: [(Str, Int)], text: Str) -> Bool {
   proved require is_permutation(a, b)
@@ -319,6 +365,20 @@ pub fn read_with_any_replies(source: Str, replies: [Reply], trivia: [Int]) -> In
   claim terminates
 
   IntReader.new(
+    source,
+    0,
+    (edit cursor) => give(edit cursor, replies[cursor.start]),
+    kind => trivia.has(kind),
+  )
+}
+
+// So does making one that joins errors.
+pub fn join_with_any_replies(source: Str, replies: [Reply], trivia: [Int]) -> IntReader {
+  require replies.size == source.size
+  claim never panics
+  claim terminates
+
+  IntReader.new_joined(
     source,
     0,
     (edit cursor) => give(edit cursor, replies[cursor.start]),

@@ -13,15 +13,11 @@ pub fn join_errors<Kind: Owned, Problem: Owned + Equal>(
 ) -> List<Token<Kind, Problem>> {
   from source, parts
   proved require is_tiling(parts, source)
-  claim is_tiling(result, source) and end_of(result) == end_of(old parts)
-  claim stand_for(result, old parts, source) and is_fully_joined(result, source)
+  claim is_joining_of(result, old parts, source)
 
   var tokens = List<Token<Kind, Problem>>()
   for done, part in take parts {
-    invariant is_tiling(tokens, source) and end_of(tokens) == end_of((old parts)[..done])
-    invariant stand_for(tokens, (old parts)[..done], source) and is_fully_joined(tokens, source)
-    invariant every token in tokens { token.span.end <= end_of(tokens) }
-    invariant every earlier in (old parts)[..done] { earlier.span.end <= end_of(tokens) }
+    invariant is_joining_of(tokens, (old parts)[..done], source)
 
     _ = join_or_push(edit tokens, part, source)
   }
@@ -42,7 +38,7 @@ pub fn join_or_push<Kind: Owned, Problem: Owned + Equal>(
 
   if edit tokens.last() is some(run) and can_join(run, part) {
     run.span.end = part.span.end
-    run.text = source[run.span.start..run.span.end]
+    run.text = source.slice(run.span.start, run.span.end) else panic("the parts tile the source")
     return true
   }
 
@@ -63,9 +59,24 @@ fn can_join<Kind: Owned, Problem: Owned + Equal>(
   is_alike and not run.text.ends_with("\n")
 }
 
+// Whether `tokens` are what joining makes of `parts`.
+pub spec fn is_joining_of<Kind: Owned, Problem: Owned + Equal>(
+  tokens: [Token<Kind, Problem>],
+  parts: [Token<Kind, Problem>],
+  source: Str,
+) -> Bool {
+  end = end_of(parts)
+  is_tiling(tokens, source)
+    and end_of(tokens) == end
+    and every token in tokens { token.span.end <= end }
+    and every part in parts { part.span.end <= end }
+    and stand_for(tokens, parts, source)
+    and is_fully_joined(tokens, source)
+}
+
 // Whether each token is a part that's unchanged, or a run that has the whole of each part that it
 // overlaps, with that part's outcome. Only a run's first part may start a line.
-pub spec fn stand_for<Kind: Owned, Problem: Owned + Equal>(
+spec fn stand_for<Kind: Owned, Problem: Owned + Equal>(
   tokens: [Token<Kind, Problem>],
   parts: [Token<Kind, Problem>],
   source: Str,

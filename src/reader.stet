@@ -4,6 +4,7 @@ must only panic explicitly
 
 import ./cursor { Cursor }
 import ./diagnostic { Diagnostic }
+import ./joining { is_fully_joined }
 import ./lines { LineIndex }
 import ./span { Span }
 import ./stream { Stream }
@@ -80,6 +81,8 @@ pub fn Reader.new_joined<Mode: Owned + Copy, Kind: Owned, Problem: Owned + Equal
   claim every index, token in result.tokens() {
     result.stream.is_trivia_at(index) == (token.outcome is :ok(kind) and is_trivia(kind))
   }
+
+  claim is_fully_joined(result.tokens(), source)
 
   Reader {
     stream: Stream.new_joined(source, base_mode, recognize, is_trivia),

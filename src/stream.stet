@@ -4,7 +4,7 @@ must only panic explicitly
 
 import ../lexkit { end_of }
 import ./cursor { Cursor, OpenMode }
-import ./joining { join_or_push }
+import ./joining { is_joining_of, join_or_push }
 import ./scanner { Scanner }
 import ./span { Span }
 import ./token { Token, are_in_order, is_tiling }
@@ -95,26 +95,28 @@ fn scan_nested<Mode: Owned + Copy, Kind: Owned, Problem: Owned>(
 // Joins errors as join_errors does. A run closes every mode that one of its parts closed, and
 // leaves open what its last part did.
 fn join_nested<Mode: Owned, Kind: Owned, Problem: Owned + Equal>(
-  take parts: NestedScan<Mode, Kind, Problem>,
+  take scan: NestedScan<Mode, Kind, Problem>,
 ) -> NestedScan<Mode, Kind, Problem> {
-  from parts
+  from scan
+  claim result.source == old scan.source and identical(result.unclosed, old scan.unclosed)
+  claim is_joining_of(result.tokens, old scan.tokens, result.source)
 
-  source = parts.source
+  NestedScan { source, tokens: parts, nesting: steps, unclosed } = take scan
   var tokens = List<Token<Kind, Problem>>(), nesting = List<Nesting>()
-  for index, part in take parts.tokens {
-    invariant is_tiling(tokens, source) and end_of(tokens) == end_of((old parts).tokens[..index])
+  for done, part in take parts {
+    invariant is_joining_of(tokens, (old scan).tokens[..done], source)
     invariant are_in_order(tokens) and nesting.size == tokens.size
 
-    step = parts.nesting[index]
+    step = steps.get(done) else panic("each part has its nesting")
     if join_or_push(edit tokens, part, source) {
-      edit run = nesting[nesting.size - 1]
+      edit run = nesting.last() else panic("each token has its nesting")
       run = Nesting { kept: min(run.kept, step.kept), depth: step.depth }
     } else {
       nesting.push(step)
     }
   }
 
-  NestedScan { source, tokens, nesting, unclosed: parts.unclosed }
+  NestedScan { source, tokens, nesting, unclosed }
 }
 
 fn Stream.of(
