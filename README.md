@@ -54,7 +54,7 @@ A token has a `text`, a `span` and an `outcome`. `kind()` is none for an error t
 | returns a kind but consumes nothing | `:stalled` | one character | are dropped |
 
 - **A failure keeps its pops and pushes,** whether or not it consumed anything. A mode that it pushed has the error token's span. To fail with the modes untouched, restore a saved cursor first.
-- **Neighbouring errors don't merge,** so each keeps its own problem. To get one error for a run of junk, consume the run and then fail.
+- **Neighbouring errors stay apart,** unless you ask for them to be joined, as below.
 - **Nothing is skipped.** Give whitespace and comments kinds of their own.
 - **Spans count bytes** from 0, and `end` is exclusive. `LineIndex.new(source).position(offset)` gives a line and a column in constant time. Both count from 1, lines end at LF, and a column is one Char.
 - **The recognizer's own behaviour is yours.** If it panics or never returns, so does the scan. `peek` calls it too, so a closure that counts its calls will count those.
@@ -94,6 +94,43 @@ ok(quote) ok(text) failed(unterminated) ok(code) ok(quote) ok(text) ok(quote)
 ```
 
 The error token covers the line break. If the source ends inside a string, the recognizer isn't called again, so that string's mode is in `unclosed`.
+
+### One error for a run of junk
+Call `scan_joined` in place of `scan`, or `Reader.new_joined` in place of `Reader.new`. They take the same arguments, and need problems that `==` can compare.
+
+```stet
+import local/lexkit { Cursor, Reader }
+
+type Kind = space | number
+type Problem = unexpected
+
+fn recognize(edit cursor: Cursor<()>) -> Kind fails Problem {
+  if cursor.eat_run(" ") != "" { return :space }
+  if cursor.eat_run(ascii_set("0123456789")) != "" { :number } else { fail :unexpected }
+}
+
+fn main() {
+  source = "1 True “demo”"
+  scan = lexkit.scan_joined(source, (), recognize)
+  Console.print(scan.tokens.map(token => token.text).join("|"))
+
+  reader = Reader<(), Kind, Problem, Text>.new_joined(source, (), recognize, kind => kind == :space)
+  for error in reader.diagnostics() { Console.print(reader.show(error.span, "expected a number")) }
+}
+```
+```text
+1| |True| |“demo”
+1:3: expected a number
+1 True “demo”
+  ^^^^
+1:8: expected a number
+1 True “demo”
+       ^^^^^^
+```
+
+- **An error is joined to the one just before it** if both stalled, or both failed with equal problems, whether or not they consumed anything. Any token between them keeps them apart, even trivia. A token that starts a line is never joined to the one before it.
+- **A run becomes one error token,** with its parts' outcome, and a span and text that cover them all. A reader treats it like any other. It closes every mode that one of its parts closed, so a skip that ends inside a run takes all of it.
+- **Nothing else changes.** The source is scanned as usual and joined afterwards, so your recognizer is still called for each part, and the good tokens and unclosed modes are the same. A mode that a failure opened inside a run keeps that failure's own span. A Scanner never joins.
 
 ## The cursor
 | To | Use |
@@ -184,7 +221,7 @@ fn main() {
             ^
 ```
 
-*The next token* is the next one that isn't trivia, and an error token is never trivia. *Your place* is just after the last token that you took, and `offset()` gives it in bytes. `tokens()` gives all that a scan would.
+*The next token* is the next one that isn't trivia, and an error token is never trivia. *Your place* is just after the last token that you took, and `offset()` gives it in bytes. `tokens()` gives all that `scan` would, or `scan_joined` if you asked for joining.
 
 | To | Use | Which |
 |-|-|-|
@@ -217,6 +254,12 @@ fn main() {
 - `next` and `peek` call the recognizer at the scanner's place, and in its innermost mode. As it pops, it finds each of the scanner's other modes in turn, and then the base mode.
 - `peek` returns what `next` would, given the same answer from the recognizer. It can't change the scanner, since it only has read access.
 
+**Joining errors**
+- Every byte is in a token with the outcome that it had before joining, so no mistake is hidden or made up. The tokens still tile the source.
+- No two neighbours are left that could be joined, and nothing else is joined: a run is made of whole error tokens that are alike, and only its first may start a line.
+- The good tokens and the unclosed modes are unchanged. `scan_joined` gives what joining `scan`'s tokens would, and a reader's joining step keeps the same rules.
+- `scan_joined` and `Reader.new_joined` end without a panic, if each call of your functions does.
+
 **The cursor**
 - `peek`, `is_at`, `is_at_end` and `rest` see the text from the cursor on, and `lexeme` is the token so far. `is_at_line_start` is true exactly where a `LineIndex` gives column 1.
 - Each `eat` method consumes exactly what it matched, and changes nothing else. `eat_while` and `eat_run` stop at the first character that doesn't pass, and `eat_until` at the first place where its text comes, or else they stop at the end.
@@ -227,7 +270,7 @@ fn main() {
 - A `LineIndex` gives the line and column that counting from the start would.
 
 **The reader**
-- Its tokens and unclosed modes are a scan's, and nothing that a parser does changes them. A token is trivia exactly if it's good and passes your test.
+- From `Reader.new`, its tokens and unclosed modes are a scan's. Nothing that a parser does changes them. A token is trivia exactly if it's good and passes your test.
 - `peek` and `trivia` give what the table above says. They can't change the reader, since they only have read access.
 - `take`, `take_if` and `expect` take the next token exactly when they should, along with what `trivia` gave, and otherwise don't move. `skip_mode` takes just the tokens that it returns, and at least one if any is left.
 - After any calls at all, the tokens that have been taken join to give the source up to `offset()`.
@@ -237,17 +280,18 @@ fn main() {
 
 ### Where the proofs stop
 The proofs are for the types in proved.stet and the demos, and the laws in proved.stet use Ints for modes and kinds. Those laws use two stand-ins for your recognizer:
-- One may leave any cursor at all, even one on another source, and return or fail as it likes. It covers the tiling, that `scan` ends, a Scanner's outcomes, and `peek`.
-- The other may consume any whole characters, make any pushes and pops, and return or fail, differently at each offset. It covers the open modes, and the outcomes that `scan` hands on.
+- One may leave any cursor at all, even one on another source, and return or fail as it likes. It covers the tiling, that scanning ends, with or without joining, a Scanner's outcomes, and `peek`.
+- The other may consume any whole characters, make any pushes and pops, and return or fail, differently at each offset. It covers the open modes, the outcomes that `scan` hands on, and that `scan_joined` joins `scan`'s tokens.
 
 What `eat_if`, `eat_while` and a reader accept is proved for any test that has no state or effects. That a reader has a scan's tokens is proved for the second stand-in, and of the internal `Stream` that `Reader.new` makes and keeps.
 
 ### Only tested
-- That `scan` calls the recognizer just once for each token, and that `eat_if` and `eat_while` ask their test just once about each character.
+- That `scan` calls the recognizer just once for each token, and `scan_joined` once for each part, and that `eat_if` and `eat_while` ask their test just once about each character.
 - Backtracking, which of the two errors a table gives, and the text of errors and positions.
-- Where `skip_mode` stops, and the lines that `show` gives. tests/reader_model.tests and tests/showing.tests compare those with plain models.
-- Speed: test/large.stet scans millions of tokens and two million nested modes, has failures push and pop at that depth, and looks ahead in the two ways advised above. test/large_reader.stet looks, takes, goes back, skips and shows a million modes deep.
-- The demos, and the three examples above, which test/import.sh runs in a new project after `stet add`.
+- That `Reader.new_joined` has exactly `scan_joined`'s tokens. tests/model.tests compares both with a plain model.
+- Where `skip_mode` stops, with or without joining, and the lines that `show` gives. tests/reader_model.tests and tests/showing.tests compare those with plain models.
+- Speed: test/large.stet scans millions of tokens and two million nested modes, has failures push and pop at that depth, and looks ahead in the two ways advised above. test/large_reader.stet looks, takes, goes back, skips and shows a million modes deep. test/large_joined.stet joins runs of two million errors.
+- The demos, and the four examples above, which test/import.sh runs in a new project after `stet add`.
 
 tests/model.tests also compares scans with a plain model, and tests/cursor.tests compares the cursor with a list of characters.
 
