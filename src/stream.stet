@@ -82,6 +82,8 @@ fn scan_nested<Mode: Owned + Copy, Kind: Owned, Problem: Owned>(
   var nesting = List<Nesting>()
   while scanner.next(recognize) is some(token) {
     invariant scanner.source == source and scanner.offset == end_of(tokens)
+
+    // The result's claims already hold of the tokens so far.
     invariant is_tiling(tokens, source) and are_in_order(tokens) and nesting.size == tokens.size
     decreases source.size - scanner.offset
 
@@ -129,6 +131,8 @@ fn Stream.of(
   var significant = List<Size>(), ranks: List<Size> = [0]
   for index, token in tokens {
     invariant is_index(significant, ranks, index)
+
+    // The rank stays the same across just the trivia.
     invariant every i, done in tokens[..index] {
       (ranks[i + 1] == ranks[i]) == (done.outcome is :ok(kind) and is_trivia(kind))
     }
