@@ -246,7 +246,7 @@ fn main() {
 
 ## What's proved
 **Scanning**
-- Every token covers at least one whole character, the spans tile the source, and joining the tokens' text gives it back. `scan` ends without a panic, if each call of the recognizer does.
+- Every token covers at least one whole character, the spans tile the source, and joining the tokens' text gives it back. `scan` always ends and never panics, as long as that's true of your recognizer.
 - From `scan` and from a Scanner, each token has the outcome and covers the text that the table above says.
 - `scan`'s `unclosed`, like a Scanner's `open_modes`, is exactly what a plain stack would hold after the pushes and pops of the good tokens and the failures. Each mode has the span of the token that pushed it, and a stalled token changes none of them.
 - After a failure, the next call starts in the mode, and at the depth, that the failing one ended in.
@@ -255,10 +255,11 @@ fn main() {
 - `peek` returns what `next` would, given the same answer from the recognizer. It can't change the scanner, since it only has read access.
 
 **Joining errors**
-- Every byte is in a token with the outcome that it had before joining, so no mistake is hidden or made up. The tokens still tile the source.
-- No two neighbours are left that could be joined, and nothing else is joined: a run is made of whole error tokens that are alike, and only its first may start a line.
-- The good tokens and the unclosed modes are unchanged. `scan_joined` gives what joining `scan`'s tokens would, and a reader's joining step keeps the same rules.
-- `scan_joined` and `Reader.new_joined` end without a panic, if each call of your functions does.
+- From `scan_joined` and `Reader.new_joined`, the tokens still tile the source, and no two neighbours are left that could be joined. Both always end and never panic, as long as that's true of your functions.
+- In `scan_joined`, every byte has the outcome that `scan` gives it, so no mistake is hidden or made up. The good tokens and the unclosed modes are `scan`'s.
+- `scan_joined` joins nothing that it shouldn't. A run is made of whole error tokens that all stalled or all failed with equal problems, and only its first may start a line.
+
+For a reader, those last two rules are proved only of the step that does the joining. That they hold of what `Reader.new_joined` returns is only tested.
 
 **The cursor**
 - `peek`, `is_at`, `is_at_end` and `rest` see the text from the cursor on, and `lexeme` is the token so far. `is_at_line_start` is true exactly where a `LineIndex` gives column 1.
@@ -279,16 +280,16 @@ fn main() {
 - The list has each error token, unclosed mode and standing complaint exactly once, in the order given above, and nothing else.
 
 ### Where the proofs stop
-The proofs are for the types in proved.stet and the demos, and the laws in proved.stet use Ints for modes and kinds. Those laws use two stand-ins for your recognizer:
-- One may leave any cursor at all, even one on another source, and return or fail as it likes. It covers the tiling, that scanning ends, with or without joining, a Scanner's outcomes, and `peek`.
-- The other may consume any whole characters, make any pushes and pops, and return or fail, differently at each offset. It covers the open modes, the outcomes that `scan` hands on, and that `scan_joined` joins `scan`'s tokens.
+The proofs don't see your own types or your recognizer. They're made with the types in proved.stet, where modes and kinds are Ints, and with those of the demos. Two stand-ins take your recognizer's place:
+- The first may do anything to its cursor, even swap it for one from another scan, and then return or fail. For it, `scan` and both kinds of reader are proved to end and to tile the source. So are a Scanner's outcomes, and that `peek` agrees with `next`.
+- The second may consume any whole characters, make any pushes and pops, and return or fail, differently at each offset. The rules about open modes, `scan`'s outcomes, `scan_joined`, and a reader having a scan's tokens are proved for this one alone.
 
-What `eat_if`, `eat_while` and a reader accept is proved for any test that has no state or effects. That a reader has a scan's tokens is proved for the second stand-in, and of the internal `Stream` that `Reader.new` makes and keeps.
+That a reader has a scan's tokens and unclosed modes is proved of the internal `Stream` that `Reader.new` makes and keeps. The rules about a test that you pass to `eat_if`, `eat_while` or a reader are proved for any test that has no state or effects.
 
 ### Only tested
 - That `scan` calls the recognizer just once for each token, and `scan_joined` once for each part, and that `eat_if` and `eat_while` ask their test just once about each character.
 - Backtracking, which of the two errors a table gives, and the text of errors and positions.
-- That `Reader.new_joined` has exactly `scan_joined`'s tokens. tests/model.tests compares both with a plain model.
+- That `Reader.new_joined` has exactly `scan_joined`'s tokens and unclosed modes. tests/model.tests and tests/reader_model.tests compare them with plain models.
 - Where `skip_mode` stops, with or without joining, and the lines that `show` gives. tests/reader_model.tests and tests/showing.tests compare those with plain models.
 - Speed: test/large.stet scans millions of tokens and two million nested modes, has failures push and pop at that depth, and looks ahead in the two ways advised above. test/large_reader.stet looks, takes, goes back, skips and shows a million modes deep. test/large_joined.stet joins runs of two million errors.
 - The demos, and the four examples above, which test/import.sh runs in a new project after `stet add`.
