@@ -1,7 +1,7 @@
 # Notes
 
 ## Open questions
-- If a failure opens a mode that never closes, and is then joined into a run, which span should that mode have? Rules 6 and 11 say the span of the token that opened it, and the ticket says that unclosed modes are the same as without joining. To keep both, "the token" is taken to be the one failure, before it was joined. So that span may be only a part of the joined token's. The other choice is the whole run's span.
+None.
 
 ## Rules that must always hold
 1. Scanning always advances: every token covers at least one whole character, whatever my recognizer does, even to the modes as it fails.
@@ -9,12 +9,12 @@
 3. When my recognizer fails or consumes nothing, I get an error token, and scanning carries on.
 4. Peeking changes nothing.
 5. An operator table picks the longest match, whatever order I added its entries in.
-6. Every mode that's still open at the end is reported, and no other. Each has the span of the token that opened it.
+6. Every mode that's still open at the end is reported, and no other. Each has the span of the token that opened it. If that's a failure that was joined into a run, the mode keeps the failure's own span, and not the run's.
 7. Lookahead sees what comes after the cursor, however much of my token I've consumed.
 8. The cursor and `LineIndex` agree on where a line starts.
 9. A scan is never called clean if it has an error token of either sort, or an open mode. That's so even if a failure closed the last open mode.
 10. My recognizer sees the scanner's own stack of modes, all the way down to the base mode.
-11. After any token but a stalled one, the open modes are exactly those that my recognizer left, and each has the span of the token that pushed it. That includes a failure, whether or not it consumed anything. A stalled token changes none. The one exception is a cursor from another scan, below.
+11. After any token but a stalled one, the open modes are exactly those that my recognizer left, and each has the span of the token that pushed it, as it was before any joining. That includes a failure, whether or not it consumed anything. A stalled token changes none. The one exception is a cursor from another scan, below.
 12. A reader's list has every error token and unclosed mode of the whole source exactly once, whatever my parser skips, undoes or never reaches.
 13. That list is never empty after a complaint that I haven't undone, even one that was dropped.
 14. The tokens that I've taken from a reader, with their trivia, join to give the source up to my place, however I skip and go back.

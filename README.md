@@ -239,7 +239,7 @@ fn main() {
 - **One mistake gives one message.** A complaint is dropped at an error token, at the end if a mode is unclosed, and where one already stands.
 - **A mark can be used again,** until you go back to an earlier one. After that, or if it's another reader's, `go_back` may fail with `MarkRefused`, and then changes nothing. It never moves forward. Readers have no identity, so another's mark that happens to fit is used as if it were this one's.
 - **A skip passes over nested modes.** Trivia or a failure can close the mode, as can a token that pops it and pushes another. If it never closes, or none is open, the skip goes to the source's end.
-- **The list is ordered by where spans start.** An unclosed mode has its opener's span. On a tie, the error token comes first, then modes from the outermost, then the complaint.
+- **The list is ordered by where spans start.** An unclosed mode has its opener's span, which inside a joined run is that one failure's. On a tie, the error token comes first, then modes from the outermost, then the complaint.
 - **`show` leaves out the line's LF or CR LF,** and keeps 40 characters before the span's start and 40 from there on, with `…` for a part that's cut. There's a `^` for each of the span's characters that's shown, and at least one. The span has to be whole characters of the source, or it panics.
 - **Looking, taking, marking and showing take constant time,** apart from copying the token that's taken. Going back takes time only for the complaints that it drops, and a skip for the tokens that it returns. `diagnostics()` goes through every token, so don't call it for each one.
 - If your complaints or other types hold a Text, Stet won't let you use a peeked token's `text` once the reader changes. Use the token that `take` returns. To keep trivia, write `copy reader.trivia()`.

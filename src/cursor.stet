@@ -5,7 +5,8 @@ must only panic explicitly
 import ./operators { Operators }
 import ./span { Span }
 
-// A mode that has been pushed and not yet popped, with the span of the token that pushed it.
+// A mode that has been pushed and not yet popped, with the span of the token that pushed it. If
+// that's a failure that was joined into a run, it's the failure's own span.
 pub data OpenMode<Mode: Owned> { mode: Mode, opened_by: Span }
 
 // A place in the source, which only moves forward, and only by whole characters. The methods that
