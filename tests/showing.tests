@@ -42,6 +42,22 @@ test "a span at either half of a CR LF points just past the line" {
   expect shown("{side}\r\nb", 41, 43) == "1:42: bad\n{side}\n{" ".repeat(40)}^"
 }
 
+test "an escape or a lone CR is shown as U+FFFD" {
+  expect shown("ab \u{1b}[2J cd", 3, 4) == "1:4: bad\nab �[2J cd\n   ^"
+  expect shown("abc\rde $\r\n", 7, 8) == "1:8: bad\nabc�de $\n       ^"
+}
+
+test "control characters are replaced in the shown line, but not in the tokens" {
+  source = "\t\u{0}\u{7f}\u{9b}\u{202e}$"
+  expect shown(source, 8, 9) == "1:6: bad\n\t����$\n\t    ^"
+  expect read(source).tokens().map(token => token.text).join("") == source
+}
+
+test "my message is shown as I gave it" {
+  message = "\u{1b}[1mbad\r\n\u{202e}"
+  expect read("a").show(Span { start: 0, end: 1 }, message) == "1:1: {message}\na\n^"
+}
+
 // Finds the whole line as a list of characters, and cuts it afterwards.
 fn model(chars: [Char], start: Size, end: Size) -> Text {
   first = (chars[..start].find_last_where(char => char == '\n') else -1) + 1
