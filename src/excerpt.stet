@@ -11,9 +11,12 @@ const width = 40
 // What's shown of the line on one side of a span's start, and whether it has more than that.
 data Side { text: Str, is_cut: Bool }
 
-// Returns the line that `span` starts in, an LF, and a line that points at the span.
-pub fn excerpt(source: Str, span: Span) -> Text {
+// The line that a span starts in, and one to go under it that points at the span.
+pub data Excerpt { line: Text, pointer: Text }
+
+pub fn excerpt(source: Str, span: Span) -> Excerpt {
   require span.start <= span.end, source.is_boundary(span.start), source.is_boundary(span.end)
+  claim is_harmless(result.line)
 
   var head = source[..span.start]
   tail = source[span.start..]
@@ -30,7 +33,7 @@ pub fn excerpt(source: Str, span: Span) -> Text {
   }
 
   carets = max(after.text.first_bytes(span.end - span.start).char_count(), 1)
-  "{lead}{after.text}{ellipsis(after)}\n{padding}{"^".repeat(carets)}"
+  Excerpt { line: "{lead}{after.text}{ellipsis(after)}", pointer: padding + "^".repeat(carets) }
 }
 
 fn ellipsis(side: Side) -> Str {
@@ -61,4 +64,16 @@ fn ends_at_line_start(text: Str) -> Bool { text.is_empty() or text.ends_with("\n
 
 fn starts_at_line_end(text: Str) -> Bool {
   text.is_empty() or text.starts_with("\n") or text.starts_with("\r\n")
+}
+
+// Whether `text` has no control character but the tab, and none that embeds, overrides or isolates
+// a direction of writing.
+spec fn is_harmless(text: [u8]) -> Bool {
+  every code in utf8_chars(text) {
+    code == 0x09
+      or 0x20 <= code < 0x7f
+      or 0x9f < code < 0x202a
+      or 0x202e < code < 0x2066
+      or 0x2069 < code
+  }
 }

@@ -55,7 +55,8 @@ pub fn LineIndex.position(self, offset: Size) -> Position {
 pub fn LineIndex.show(self, span: Span, message: Str) -> Text {
   require span.start <= span.end, @source.is_boundary(span.start), @source.is_boundary(span.end)
 
-  "{@position(span.start)}: {message}\n{excerpt(@source, span)}"
+  shown = excerpt(@source, span)
+  "{@position(span.start)}: {message}\n{shown.line}\n{shown.pointer}"
 }
 
 // Moves the position of `start` on to `end`. Either may be inside a character, so this counts the

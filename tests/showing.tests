@@ -33,7 +33,7 @@ test "exactly 40 characters on each side aren't cut" {
 test "an ellipsis gets no caret, and a lone CR is a character" {
   side = "a".repeat(40)
   expect shown("{side}\r", 0, 41) == "1:1: bad\n{side}…\n{"^".repeat(40)}"
-  expect shown("a\r\r\n", 0, 4) == "1:1: bad\na\r\n^^"
+  expect shown("a\r\r\n", 0, 4) == "1:1: bad\na�\n^^"
 }
 
 test "a span at either half of a CR LF points just past the line" {
@@ -58,6 +58,12 @@ test "my message is shown as I gave it" {
   expect read("a").show(Span { start: 0, end: 1 }, message) == "1:1: {message}\na\n^"
 }
 
+const replaced = [(0x00, 0x08), (0x0a, 0x1f), (0x7f, 0x9f), (0x202a, 0x202e), (0x2066, 0x2069)]
+
+fn model_char(char: Char) -> Char {
+  if replaced.any(((low, high)) => low <= Int(char) <= high) { '�' } else { char }
+}
+
 // Finds the whole line as a list of characters, and cuts it afterwards.
 fn model(chars: [Char], start: Size, end: Size) -> Text {
   first = (chars[..start].find_last_where(char => char == '\n') else -1) + 1
@@ -72,7 +78,7 @@ fn model(chars: [Char], start: Size, end: Size) -> Text {
   }
 
   for index in max(first, at - 40)..min(stop, at + 40) {
-    line.push_char(chars[index])
+    line.push_char(model_char(chars[index]))
     if index < at {
       pointer.add(if chars[index] == '\t' { "\t" } else { " " })
     } else if index < end {
@@ -85,22 +91,40 @@ fn model(chars: [Char], start: Size, end: Size) -> Text {
   "{chars[..start].count(char => char == '\n') + 1}:{start - first + 1}: bad\n{line}\n{pointer}"
 }
 
-table Piece | text: Str | times: Size {
-  letter    | "a"       | 1
-  tab       | "\t"      | 1
-  cr        | "\r"      | 1
-  lf        | "\n"      | 1
-  crlf      | "\r\n"    | 1
-  wide      | "😀"      | 19
-  long      | "é"       | 39
+table Piece | text: Str  | times: Size {
+  letter    | "a"        | 1
+  tab       | "\t"       | 1
+  cr        | "\r"       | 1
+  lf        | "\n"       | 1
+  crlf      | "\r\n"     | 1
+  escape    | "\u{1b}"   | 1
+  override  | "\u{202e}" | 20
+  wide      | "😀"       | 19
+  long      | "é"        | 39
 }
 
 test "a span from any character agrees with a plain model" (pieces: List<Piece>, length: u8) {
   source = pieces.first_items(8).map(piece => piece.text.repeat(piece.times)).join("")
+  expect_agreement(source, length % 50)
+}
+
+test "any text is shown as the model shows it" (source: Text, length: u8) {
+  expect_agreement(source.first_chars(100), length % 50)
+}
+
+test "just the listed characters are replaced, before a span, in it and after it" {
+  for code in 0..0x2100 {
+    char = Char.of(u32(code)) else panic("surrogates come later")
+    expect_agreement("{char}{char}", 1)
+  }
+}
+
+// Tries a span of `length` characters from each place in the source.
+fn expect_agreement(source: Str, length: Size) {
   chars = source.char_list()
   index = LineIndex.new(source)
   for start in 0..=chars.size {
-    end = min(start + length % 50, chars.size)
+    end = min(start + length, chars.size)
     span = Span { start: source.first_chars(start).size, end: source.first_chars(end).size }
     expect index.show(span, "bad") == model(chars, start, end)
   }
