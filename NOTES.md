@@ -23,9 +23,10 @@ None.
 17. Joining errors never hides a mistake or makes one up. A character is in an error token exactly if it was without joining, and with the same outcome.
 18. When I ask for joining, no two neighbouring tokens are left that could be joined. They could be if both are stalled, or both failed with equal problems, and the second doesn't start a line.
 19. Joining errors changes nothing else. My recognizer is called just as it is without joining, and the good tokens and the unclosed modes are the same, spans included.
+20. Whatever the source holds, none of these gets from it into a shown line: U+0000 to U+001F except the tab, U+007F to U+009F, U+202A to U+202E, and U+2066 to U+2069.
 
 ## Other rules
 - A cursor from another scan isn't refused, if my recognizer overwrites its own with one. The token ends at that cursor's offset, if that's further on and between two characters of this source, and otherwise nothing was consumed. Unless the token is stalled, this scan keeps at most as many of its own modes as that cursor kept, and adds the ones that were pushed on it.
-- A span that starts between a CR and its LF is shown like one that starts at the CR, since neither is part of the line. Its column is still `LineIndex`'s, which counts the CR. Any other CR is shown as it is.
+- A span that starts between a CR and its LF is shown like one that starts at the CR, since neither is part of the line. Its column is still `LineIndex`'s, which counts the CR.
 - My message is shown as I gave it, so one with a line break makes more than three lines.
 - Problems are compared with `==`. So one that isn't equal to itself, such as a NaN, is never joined. A run keeps its first part's problem, and each later part is compared with that one.

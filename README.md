@@ -241,6 +241,7 @@ fn main() {
 - **A skip passes over nested modes.** Trivia or a failure can close the mode, as can a token that pops it and pushes another. If it never closes, or none is open, the skip goes to the source's end.
 - **The list is ordered by where spans start.** An unclosed mode has its opener's span, which inside a joined run is that one failure's. On a tie, the error token comes first, then modes from the outermost, then the complaint.
 - **`show` leaves out the line's LF or CR LF,** and keeps 40 characters before the span's start and 40 from there on, with `…` for a part that's cut. There's a `^` for each of the span's characters that's shown, and at least one. The span has to be whole characters of the source, or it panics.
+- **A source can't control your terminal through `show`.** In the shown line, each of these is one `�` (U+FFFD): U+0000 to U+001F except the tab, U+007F to U+009F, U+202A to U+202E, and U+2066 to U+2069. Your message is shown as you gave it, and a token's `text` is still the source's, so take care if you put one in the other.
 - **Looking, taking, marking and showing take constant time,** apart from copying the token that's taken. Going back takes time only for the complaints that it drops, and a skip for the tokens that it returns. `diagnostics()` goes through every token, so don't call it for each one.
 - If your complaints or other types hold a Text, Stet won't let you use a peeked token's `text` once the reader changes. Use the token that `take` returns. To keep trivia, write `copy reader.trivia()`.
 
@@ -278,6 +279,9 @@ For a reader, those last two rules are proved only of the step that does the joi
 - A complaint has the span given above, and is dropped in just those three cases. Either way the list isn't empty afterwards, unless you go back to before it.
 - A mark is never refused unless you've gone back past it, and going back restores its place and its complaints. A refusal changes nothing, and no mark moves a reader forward.
 - The list has each error token, unclosed mode and standing complaint exactly once, in the order given above, and nothing else.
+
+**Showing**
+- The line of source that's prepared for `show` holds none of the characters that it should replace. That each becomes one `�`, and that `show` prints that line, is only tested.
 
 ### Where the proofs stop
 The proofs don't see your own types or your recognizer. They're made with the types in proved.stet, where modes and kinds are Ints, and with those of the demos. Two stand-ins take your recognizer's place:

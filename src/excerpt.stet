@@ -33,7 +33,31 @@ pub fn excerpt(source: Str, span: Span) -> Excerpt {
   }
 
   carets = max(after.text.first_bytes(span.end - span.start).char_count(), 1)
-  Excerpt { line: "{lead}{after.text}{ellipsis(after)}", pointer: padding + "^".repeat(carets) }
+  Excerpt {
+    line: shown_text("{lead}{after.text}{ellipsis(after)}"),
+    pointer: padding + "^".repeat(carets),
+  }
+}
+
+fn shown_text(text: Str) -> Text {
+  var shown = ""
+  for char in text.chars {
+    invariant is_harmless(shown)
+
+    shown.push_char(shown_char(char))
+  }
+
+  shown
+}
+
+// Replaces what a terminal would obey. Char.is_unsafe_to_print would replace more than these.
+fn shown_char(char: Char) -> Char {
+  match char {
+    '\t' => char
+    '\u{0}'..='\u{1f}' | '\u{7f}'..='\u{9f}' => '\u{fffd}'
+    '\u{202a}'..='\u{202e}' | '\u{2066}'..='\u{2069}' => '\u{fffd}'
+    else => char
+  }
 }
 
 fn ellipsis(side: Side) -> Str {
