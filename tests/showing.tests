@@ -58,6 +58,22 @@ test "my message is shown as I gave it" {
   expect read("a").show(Span { start: 0, end: 1 }, message) == "1:1: {message}\na\n^"
 }
 
+test "a wide character or an emoji takes two columns" {
+  expect shown("日本語 $", 10, 11) == "1:5: bad\n日本語 $\n       ^"
+  expect shown("日本語 $", 0, 9) == "1:1: bad\n日本語 $\n^^^^^^"
+  expect shown("😀 $", 5, 6) == "1:3: bad\n😀 $\n   ^"
+}
+
+test "a combining accent takes no column, but still gets a caret if it's the whole span" {
+  source = "e\u{301} $"
+  expect shown(source, 4, 5) == "1:4: bad\n{source}\n  ^"
+  expect shown(source, 1, 3) == "1:2: bad\n{source}\n ^"
+}
+
+test "the column and the cut still count characters" {
+  expect shown("日".repeat(100), 150, 153) == "1:51: bad\n…{"日".repeat(80)}…\n{" ".repeat(81)}^^"
+}
+
 const replaced = [(0x00, 0x08), (0x0a, 0x1f), (0x7f, 0x9f), (0x202a, 0x202e), (0x2066, 0x2069)]
 
 fn model_char(char: Char) -> Char {
