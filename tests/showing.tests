@@ -1,5 +1,6 @@
 // Showing a span in its line of source.
 import lexkit { LineIndex, Span }
+import unicode
 import ./sums { read }
 
 fn shown(source: Str, start: Size, end: Size) -> Text {
@@ -27,7 +28,7 @@ test "a long line is cut on both sides" {
 test "exactly 40 characters on each side aren't cut" {
   side = "😀".repeat(40)
   expect shown("\n{side}{side}{each("", "\n", "\r\n")}", 161, 321)
-    == "2:41: bad\n{side}{side}\n{" ".repeat(40)}{"^".repeat(40)}"
+    == "2:41: bad\n{side}{side}\n{" ".repeat(80)}{"^".repeat(80)}"
 }
 
 test "an ellipsis gets no caret, and a lone CR is a character" {
@@ -94,11 +95,12 @@ fn model(chars: [Char], start: Size, end: Size) -> Text {
   }
 
   for index in max(first, at - 40)..min(stop, at + 40) {
-    line.push_char(model_char(chars[index]))
+    char = model_char(chars[index])
+    line.push_char(char)
     if index < at {
-      pointer.add(if chars[index] == '\t' { "\t" } else { " " })
+      pointer.add(if char == '\t' { "\t" } else { " ".repeat(unicode.char_width(char)) })
     } else if index < end {
-      pointer.add("^")
+      pointer.add(if char == '\t' { "^" } else { "^".repeat(unicode.char_width(char)) })
     }
   }
 
@@ -115,6 +117,7 @@ table Piece | text: Str  | times: Size {
   crlf      | "\r\n"     | 1
   escape    | "\u{1b}"   | 1
   override  | "\u{202e}" | 20
+  accent    | "\u{301}"  | 13
   wide      | "😀"       | 19
   long      | "é"        | 39
 }
@@ -144,4 +147,36 @@ fn expect_agreement(source: Str, length: Size) {
     span = Span { start: source.first_chars(start).size, end: source.first_chars(end).size }
     expect index.show(span, "bad") == model(chars, start, end)
   }
+}
+
+// The model takes its widths from the same library as `show`, so these are counted by hand.
+table Sample       | text: Str            | columns: Size {
+  letter           | "a"                  | 1
+  ideograph        | "日"                 | 2
+  hangul           | "한"                 | 2
+  fullwidth        | "Ａ"                 | 2
+  halfwidth        | "ｱ"                  | 1
+  ambiguous        | "§"                  | 1
+  emoji            | "😀"                 | 2
+  text_heart       | "\u{2764}\u{fe0f}"   | 1
+  flag             | "\u{1f1ef}\u{1f1f5}" | 2
+  joined_emoji     | "👩\u{200d}💻"       | 4
+  accent           | "\u{301}"            | 0
+  wide_accent      | "\u{3099}"           | 0
+  zero_width_space | "\u{200b}"           | 0
+  escape           | "\u{1b}"             | 1
+  isolate          | "\u{2066}"           | 1
+}
+
+test "the carets are in just the columns that the span is" (
+  before: List<Sample>,
+  inside: List<Sample>,
+) {
+  lead = before.first_items(8)
+  covered = inside.first_items(8)
+  head = lead.map(sample => sample.text).join("")
+  text = covered.map(sample => sample.text).join("")
+  spaces = " ".repeat(lead.sum(sample => sample.columns))
+  carets = "^".repeat(max(covered.sum(sample => sample.columns), 1))
+  expect shown("{head}{text}日", head.size, head.size + text.size).lines()[2] == spaces + carets
 }
