@@ -1,7 +1,7 @@
 # Notes
 
 ## Open questions
-None.
+- Which characters are emoji, for the two columns that `show` gives one? They're taken to be those that are drawn as emoji by default. So `❤` and `©` count as one column, even before U+FE0F, and each of a flag's two letters counts as one, which makes two for the flag. The other choice is Unicode's wider Emoji property, which also has `#` and the digits.
 
 ## Rules that must always hold
 1. Scanning always advances: every token covers at least one whole character, whatever my recognizer does, even to the modes as it fails.

@@ -240,7 +240,9 @@ fn main() {
 - **A mark can be used again,** until you go back to an earlier one. After that, or if it's another reader's, `go_back` may fail with `MarkRefused`, and then changes nothing. It never moves forward. Readers have no identity, so another's mark that happens to fit is used as if it were this one's.
 - **A skip passes over nested modes.** Trivia or a failure can close the mode, as can a token that pops it and pushes another. If it never closes, or none is open, the skip goes to the source's end.
 - **The list is ordered by where spans start.** An unclosed mode has its opener's span, which inside a joined run is that one failure's. On a tie, the error token comes first, then modes from the outermost, then the complaint.
-- **`show` leaves out the line's LF or CR LF,** and keeps 40 characters before the span's start and 40 from there on, with `…` for a part that's cut. There's a `^` for each of the span's characters that's shown, and at least one. The span has to be whole characters of the source, or it panics.
+- **`show` leaves out the line's LF or CR LF,** and keeps 40 characters before the span's start and 40 from there on, with `…` for a part that's cut. The span has to be whole characters of the source, or it panics.
+- **The third line counts terminal columns.** It has a space for each one before the span, and a `^` for each one of the span that's shown, and at least one. A tab before the span stays a tab, and one inside it gets one `^`. The column in the first line, and the cut at 40, count characters.
+- **Terminals differ, so the `^` lines up only as far as yours follows this rule.** Each character is counted by itself: two columns for an East Asian wide or fullwidth character or an emoji, none for one that takes no space, such as a combining accent, and else one. So an emoji that's made of several characters counts as their sum. A symbol that's text by default, such as `❤` or `©`, counts as one, and so does each of a flag's two letters.
 - **A source can't control your terminal through `show`.** In the shown line, each of these is one `�` (U+FFFD): U+0000 to U+001F except the tab, U+007F to U+009F, U+202A to U+202E, and U+2066 to U+2069. Your message is shown as you gave it, and a token's `text` is still the source's, so take care if you put one in the other.
 - **Looking, taking, marking and showing take constant time,** apart from copying the token that's taken. Going back takes time only for the complaints that it drops, and a skip for the tokens that it returns. `diagnostics()` goes through every token, so don't call it for each one.
 - If your complaints or other types hold a Text, Stet won't let you use a peeked token's `text` once the reader changes. Use the token that `take` returns. To keep trivia, write `copy reader.trivia()`.

@@ -2,6 +2,7 @@
 
 must only panic explicitly
 
+import unicode
 import ./span { Span }
 
 // How many characters are shown before a span's start, and how many from there on. Nothing further
@@ -29,14 +30,18 @@ pub fn excerpt(source: Str, span: Span) -> Excerpt {
   lead = "{ellipsis(before)}{before.text}"
   var padding = ""
   for char in lead.chars {
-    padding.push(if char == '\t' { '\t' } else { ' ' })
+    for _ in 0..columns(char) {
+      padding.push(if char == '\t' { '\t' } else { ' ' })
+    }
   }
 
-  carets = max(after.text.first_bytes(span.end - span.start).char_count(), 1)
-  Excerpt {
-    line: shown_text("{lead}{after.text}{ellipsis(after)}"),
-    pointer: padding + "^".repeat(carets),
+  var carets = ""
+  for char in after.text.first_bytes(span.end - span.start).chars {
+    for _ in 0..columns(char) { carets.push('^') }
   }
+
+  if carets.is_empty() { carets.push('^') }
+  Excerpt { line: shown_text("{lead}{after.text}{ellipsis(after)}"), pointer: padding + carets }
 }
 
 fn shown_text(text: Str) -> Text {
@@ -58,6 +63,12 @@ fn shown_char(char: Char) -> Char {
     '\u{202a}'..='\u{202e}' | '\u{2066}'..='\u{2069}' => '\u{fffd}'
     else => char
   }
+}
+
+// How many terminal columns a character of the source takes once it's shown. A tab counts as one,
+// since the padding repeats it.
+fn columns(char: Char) -> Int {
+  if char == '\t' { 1 } else { unicode.char_width(shown_char(char)) }
 }
 
 fn ellipsis(side: Side) -> Str {

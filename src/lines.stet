@@ -50,8 +50,8 @@ pub fn LineIndex.position(self, offset: Size) -> Position {
 }
 
 // Returns three lines, with no LF after the last: "LINE:COLUMN: message", the line of source that
-// `span` starts in, and a ^ under each character of the span. Only 40 characters are shown on each
-// side of the span's start. A control character of the source, other than a tab, is shown as
+// `span` starts in, and a ^ under each terminal column of the span. Only 40 characters are shown on
+// each side of the span's start. A control character of the source, other than a tab, is shown as
 // U+FFFD.
 pub fn LineIndex.show(self, span: Span, message: Str) -> Text {
   require span.start <= span.end, @source.is_boundary(span.start), @source.is_boundary(span.end)
