@@ -69,3 +69,37 @@ test "another reader's mark can't set up two complaints at one token" {
   expect reader.go_back(other.mark()) fails MarkRefused {}
   expect reader.offset() == 1 and listed(reader) == ["2-3 Y"]
 }
+
+test "a later mark is refused if it would drop a complaint from before its place" {
+  var reader = read("a b c d")
+  first = reader.mark()
+  for _ in 0..2 { _ = reader.take() }
+  later = reader.mark()
+  reader.go_back(first)
+  reader.complain("X")
+  for _ in 0..3 { _ = reader.take() }
+  expect reader.go_back(later) fails MarkRefused {}
+  expect reader.offset() == 5 and listed(reader) == ["0-1 X"]
+
+  reader.go_back(first)
+  expect listed(reader).is_empty()
+}
+
+test "another reader's mark is refused if it would drop a complaint from before its place" {
+  var other = read("a b c d"), reader = read("a b c d")
+  for _ in 0..2 { _ = other.take() }
+  reader.complain("X")
+  for _ in 0..3 { _ = reader.take() }
+  expect reader.go_back(other.mark()) fails MarkRefused {}
+  expect listed(reader) == ["0-1 X"]
+}
+
+test "going back drops a complaint at the token that follows the mark" {
+  var reader = read(each("a b c d", "a+b+c"))
+  _ = reader.take()
+  mark = reader.mark()
+  reader.complain("X")
+  for _ in 0..2 { _ = reader.take() }
+  reader.go_back(mark)
+  expect reader.offset() == 1 and listed(reader).is_empty()
+}
