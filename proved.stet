@@ -3,7 +3,7 @@
 // A function that takes a recognizer is only proved for those that it's given. So it's given one
 // here that stands for all of them.
 import ./lexkit {
-  Cursor, Diagnostic, LineIndex, OpenMode, Operators, Outcome, Reader, Scan, Scanner, Span, Token,
+  Cursor, Diagnostic, LineIndex, Mark, OpenMode, Operators, Outcome, Reader, Scan, Scanner, Span, Token,
 }
 import ./src/cursor { has_char }
 import ./src/joining { join_errors }
@@ -405,6 +405,15 @@ pub fn earlier_marks_stay_good(edit reader: IntReader, first: IntReader, second:
   claim reader.continues(first)
 
   _ = going_back_undoes_everything(edit reader, second)
+}
+
+// Whatever the mark, and whoever made it, a complaint still stands if its token is still taken.
+pub fn going_back_hides_nothing(edit reader: IntReader, mark: Mark) {
+  claim every entry in (old reader).standing() {
+    if reader.taken().any(token => token.span == entry.span) { reader.standing().has(entry) }
+  }
+
+  reader.go_back(mark) catch _ {}
 }
 
 // A parser that has complained is never told that all is well, even if its complaint was dropped.

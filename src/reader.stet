@@ -35,6 +35,13 @@ pub type Reader<Mode: Owned, Kind: Owned, Problem: Owned, Complaint: Owned> {
   claim every pub method { identical(@stream, old @stream) }
   claim every pub method except [go_back] { @continues(old self) }
 
+  // Nothing drops a complaint at a token that's still taken afterwards.
+  claim every pub method {
+    every i, standing in old @complaints {
+      if standing.index < @place { identical(@complaints.get(i), some(standing)) }
+    }
+  }
+
 // A complaint that stands at the token with this index, or at the end if no token has it. `serial`
 // is how many were made before it, which tells it from an undone one that it replaced.
 type Standing<Complaint: Owned> { complaint: Complaint, index: Size, serial: Int }

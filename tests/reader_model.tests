@@ -122,6 +122,16 @@ fn Model.complain(edit self, complaint: Int) {
   if not @complaints.any(((other, _)) => other == span) { @complaints.push((span, complaint)) }
 }
 
+// It can't go forward, bring back a complaint, or drop one from before the mark's place. No two
+// complaints are equal, since each holds the number of its step.
+fn Model.can_go_back(self, mark: Model) -> Bool {
+  mark.place <= @place
+    and mark.complaints.all(complaint => @complaints.has(complaint))
+    and @complaints.all(
+      complaint => complaint.0.start >= 2 * mark.place or mark.complaints.has(complaint)
+    )
+}
+
 fn Model.list(self) -> List<Entry> {
   var list = List<Entry>()
   unclosed = @open_at(@pieces.size)
@@ -167,6 +177,20 @@ test "a reader that joins errors agrees with the model" (pieces: List<Piece>, st
   expect_agreement(junk, steps, is_joining: true)
 }
 
+// Few drawn steps use a mark that the reader has gone back past, and these all do.
+test "a later mark agrees with the model" (
+  pieces: List<Piece>,
+  first: List<Step>,
+  second: List<Step>,
+) {
+  var steps: List<Step> = [:mark]
+  steps.extend(first.filter(step => step is not :mark).first_items(3))
+  steps.extend([:mark, :go_back(0)])
+  steps.extend(second)
+  steps.push(:go_back(1))
+  expect_agreement(pieces, steps, is_joining: false)
+}
+
 fn expect_agreement(pieces: [Piece], steps: [Step], is_joining: Bool) {
   source = "é".repeat(pieces.size)
   var reader = reader_of(source, pieces, is_joining), model = Model { pieces, is_joining }
@@ -208,7 +232,9 @@ fn expect_agreement(pieces: [Piece], steps: [Step], is_joining: Bool) {
         if marks.is_empty() { continue }
         chosen = choice % marks.size
         saved = copy marks[chosen]
-        if has_gone_back(edit reader, saved.mark) {
+        is_accepted = has_gone_back(edit reader, saved.mark)
+        expect is_accepted == model.can_go_back(saved.model)
+        if is_accepted {
           model = saved.model
           text = saved.text
           has_complained = saved.has_complained
