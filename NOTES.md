@@ -24,6 +24,7 @@
 18. When I ask for joining, no two neighbouring tokens are left that could be joined. They could be if both are stalled, or both failed with equal problems, and the second doesn't start a line.
 19. Joining errors changes nothing else. My recognizer is called just as it is without joining, and the good tokens and the unclosed modes are the same, spans included.
 20. Whatever the source holds, none of these gets from it into a shown line: U+0000 to U+001F except the tab, U+007F to U+009F, U+202A to U+202E, and U+2066 to U+2069.
+21. Whatever mark I use, going back never drops a complaint at a token that's still taken afterwards.
 
 ## Other rules
 - A cursor from another scan isn't refused, if my recognizer overwrites its own with one. The token ends at that cursor's offset, if that's further on and between two characters of this source, and otherwise nothing was consumed. Unless the token is stalled, this scan keeps at most as many of its own modes as that cursor kept, and adds the ones that were pushed on it.

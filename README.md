@@ -237,7 +237,7 @@ fn main() {
 | | `show(span, message)` | gives three lines, as above. `LineIndex` has it too |
 
 - **One mistake gives one message.** A complaint is dropped at an error token, at the end if a mode is unclosed, and where one already stands.
-- **A mark can be used again,** until you go back to an earlier one. After that, or if it's another reader's, `go_back` may fail with `MarkRefused`, and then changes nothing. It never moves forward. Readers have no identity, so another's mark that happens to fit is used as if it were this one's.
+- **A mark can be used again,** until you go back to an earlier one. After that, or if it's another reader's, `go_back` may fail with `MarkRefused`, and then changes nothing. It always fails if it would move forward, or drop a complaint at a token before the mark's place. Readers have no identity, so another's mark that happens to fit is used as if it were this one's.
 - **A skip passes over nested modes.** Trivia or a failure can close the mode, as can a token that pops it and pushes another. If it never closes, or none is open, the skip goes to the source's end.
 - **The list is ordered by where spans start.** An unclosed mode has its opener's span, which inside a joined run is that one failure's. On a tie, the error token comes first, then modes from the outermost, then the complaint.
 - **`show` leaves out the line's LF or CR LF,** and keeps 40 characters before the span's start and 40 from there on, with `…` for a part that's cut. The span has to be whole characters of the source, or it panics.
@@ -280,6 +280,7 @@ For a reader, those last two rules are proved only of the step that does the joi
 - After any calls at all, the tokens that have been taken join to give the source up to `offset()`.
 - A complaint has the span given above, and is dropped in just those three cases. Either way the list isn't empty afterwards, unless you go back to before it.
 - A mark is never refused unless you've gone back past it, and going back restores its place and its complaints. A refusal changes nothing, and no mark moves a reader forward.
+- Whatever mark you use, even another reader's, going back never drops a complaint at a token that's still taken afterwards.
 - The list has each error token, unclosed mode and standing complaint exactly once, in the order given above, and nothing else.
 
 **Showing**

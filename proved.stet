@@ -3,7 +3,8 @@
 // A function that takes a recognizer is only proved for those that it's given. So it's given one
 // here that stands for all of them.
 import ./lexkit {
-  Cursor, Diagnostic, LineIndex, Mark, OpenMode, Operators, Outcome, Reader, Scan, Scanner, Span, Token,
+  Cursor, Diagnostic, LineIndex, Mark, OpenMode, Operators, Outcome, Reader, Scan, Scanner, Span,
+  Token,
 }
 import ./src/cursor { has_char }
 import ./src/joining { join_errors }
@@ -397,6 +398,12 @@ pub fn going_back_undoes_everything(edit reader: IntReader, earlier: IntReader) 
 
   reader.go_back(earlier.mark()) catch _ { return false }
   true
+}
+
+// Each call but `go_back` continues the state before it, and so does any series of them.
+pub proof fn continuing_is_transitive(first: IntReader, second: IntReader, third: IntReader) {
+  require second.continues(first), third.continues(second)
+  claim third.continues(first)
 }
 
 // Going back to one mark doesn't go back past any that was made before it.

@@ -215,11 +215,15 @@ pub fn Reader.mark(self) -> Mark {
 }
 
 // Returns to a mark's place, and drops the complaints made since. That mark and earlier ones can be
-// used again. A later mark, or another reader's, may be refused.
+// used again. A later mark, or another reader's, may be refused, and always is if it would drop a
+// complaint at a token before its place.
 pub fn Reader.go_back(edit self, mark: Mark) fails MarkRefused {
   claim if fails { identical(self, old self) } else { (old self).continues(self) }
+  claim succeeds
+    == ((old self).has_passed(mark)
+      and every dropped in (old @complaints)[mark.standing..] { dropped.index >= mark.place })
 
-  if not @has_passed(mark) { fail MarkRefused {} }
+  if not @has_passed(mark) or @would_hide_complaint(mark) { fail MarkRefused {} }
   @place = mark.place
   @complaints.truncate(mark.standing)
 }
@@ -232,6 +236,12 @@ fn Reader.has_passed(self, mark: Mark) -> Bool {
 
   // Only another reader's mark could leave a complaint beyond its next token.
   last.serial < mark.made and last.index <= @stream.find_next(mark.place)
+}
+
+// Returns true if going back would drop a complaint at a token that stays taken. Complaints are in
+// the source's order, so only the first to be dropped has to be looked at.
+fn Reader.would_hide_complaint(self, mark: Mark) -> Bool {
+  @complaints.get(mark.standing) is some(first) and first.index < mark.place
 }
 
 // Lists the whole source's error tokens and unclosed modes, and the complaints that stand, by where
@@ -327,13 +337,14 @@ pub spec fn Reader.has_complained(
   }
 }
 
-// Whether this reader has only moved on and added complaints since `earlier`.
+// Whether this reader has only moved on since `earlier`, and added complaints from that place on.
 pub spec fn Reader.continues(self, earlier: Reader<Mode, Kind, Problem, Complaint>) -> Bool {
   identical(@stream, earlier.stream)
     and earlier.place <= @place
     and earlier.made <= @made
     and earlier.complaints.size <= @complaints.size
     and identical(@complaints[..earlier.complaints.size], earlier.complaints)
+    and every added in @complaints[earlier.complaints.size..] { added.index >= earlier.place }
 }
 
 // An entry for each of the source's error tokens.
