@@ -41,6 +41,19 @@ test "a tag that lacks its closing quote costs only its own line" {
   expect game == Game { moves: ["e4"], problems: [`1:1 unclosed: [Event "oops]`] }
 }
 
+test "a tag that lacks its ] costs only its own line" {
+  expect read_game("[Result \"*\"\n\n1. e4 e5 2. Nf3 Nc6 *\n\n[Event \"b\"]\n\n1. d4 *")
+    == Game { moves: ["e4", "e5", "Nf3", "Nc6", "d4"], problems: [`1:1 unclosed: [Result "*"`] }
+  expect read_game("[Event\n1. e4 *\n[Site \"b\"]\n1. d4")
+    == Game { moves: ["e4", "d4"], problems: ["1:1 unclosed: [Event"] }
+}
+
+test "a tag isn't closed by the next tag on its line, but its value may hold brackets" {
+  line = `[Event "a" 1. e4 [Site "b"]`
+  expect read_game("{line}\n1. d4") == Game { moves: ["d4"], problems: ["1:1 unclosed: {line}"] }
+  expect read_game(`[Event "a [b]"] 1. e4`) == Game { moves: ["e4"] }
+}
+
 test "a percent sign begins a comment only at the start of a line" {
   expect read_game("1. e4 % e5") == Game { moves: ["e4", "e5"], problems: ["1:7 not_a_move: %"] }
 }
