@@ -54,6 +54,39 @@ test "a tag isn't closed by the next tag on its line, but its value may hold bra
   expect read_game(`[Event "a [b]"] 1. e4`) == Game { moves: ["e4"] }
 }
 
+// Returns the size of the tag that `line` opens with, or none if it doesn't close.
+fn size_of_tag(line: [u8]) -> Size? {
+  var quotes = 0, is_escaped = false
+  for at in 1..line.size {
+    byte = line[at]
+    if quotes == 1 {
+      if byte == '"' and not is_escaped { quotes = 2 }
+      is_escaped = byte == '\\' and not is_escaped
+    } else if byte == '"' {
+      quotes += 1
+    } else if byte is '[' | ']' {
+      return if byte == ']' { at + 1 } else { none }
+    }
+  }
+
+  none
+}
+
+const tag_parts = ["[", "]", "\"", "\\", " e4 ", "\r", "é"]
+
+test "a tag closes on its own line, or else that line is one problem" (picks: List<u8>) {
+  line = "[" + picks.first_items(8).map(pick => tag_parts[Int(pick) % tag_parts.size]).join("")
+  next_game = "\n1. d4 *\n[Site \"b\"]\n"
+  if size_of_tag(line) is some(size) {
+    first = lexkit.scan(line + next_game, Mode.game, recognize).tokens[0]
+    expect first.kind() == :tag and first.text == line[..size]
+  } else {
+    problems: List<Text> = ["1:1 unclosed: {line}"]
+    expect read_game(line) == Game { problems }
+    expect read_game(line + next_game) == Game { moves: ["d4"], problems }
+  }
+}
+
 test "a percent sign begins a comment only at the start of a line" {
   expect read_game("1. e4 % e5") == Game { moves: ["e4", "e5"], problems: ["1:7 not_a_move: %"] }
 }
