@@ -31,3 +31,4 @@
 - A span that starts between a CR and its LF is shown like one that starts at the CR, since neither is part of the line. Its column is still `LineIndex`'s, which counts the CR.
 - My message is shown as I gave it, so one with a line break makes more than three lines.
 - Problems are compared with `==`. So one that isn't equal to itself, such as a NaN, is never joined. A run keeps its first part's problem, and each later part is compared with that one.
+- In the chess demo, a tag has to close on the line where it opens, before any other `[` outside its quoted value, which is its first string. Otherwise it's one unclosed problem, up to that line's LF or the source's end, and the next line is read as usual.

@@ -31,7 +31,7 @@ const digits = ascii_set("0123456789")
 fn recognize(edit cursor: Cursor<Mode>) -> Kind fails Problem {
   if cursor.eat_run(spaces) != "" { return :space }
   if cursor.eat("[") { return rest_of_tag(edit cursor) }
-  if cursor.eat("\{") { return through(edit cursor, "}", :comment) }
+  if cursor.eat("\{") { return rest_of_comment(edit cursor) }
   if cursor.eat(";") or (cursor.is_at_line_start() and cursor.eat("%")) {
     _ = cursor.eat_until("\n")
     return :comment
@@ -55,11 +55,15 @@ fn recognize(edit cursor: Cursor<Mode>) -> Kind fails Problem {
   :move
 }
 
-// A tag's value is in quotes, and may hold a ] that doesn't end the tag.
+// A tag has to close on its own line, and before another opens, so a missing ] doesn't swallow the
+// game. Its value is in quotes, and brackets in there don't count.
 fn rest_of_tag(edit cursor: Cursor<Mode>) -> Kind fails Problem {
-  _ = cursor.eat_while(char => char is not '"' | ']')
+  _ = cursor.eat_while(char => char is not '"' | '[' | ']' | '\n')
   if cursor.eat("\"") { rest_of_string(edit cursor) }
-  through(edit cursor, "]", :tag)
+  _ = cursor.eat_while(char => char is not '[' | ']' | '\n')
+  if cursor.eat("]") { return :tag }
+  _ = cursor.eat_until("\n")
+  fail :unclosed
 }
 
 // A string has to end on its own line, so a missing quote doesn't swallow the game.
@@ -72,9 +76,9 @@ fn rest_of_string(edit cursor: Cursor<Mode>) fails Problem {
   fail :unclosed
 }
 
-fn through(edit cursor: Cursor<Mode>, closer: Str, kind: Kind) -> Kind fails Problem {
-  _ = cursor.eat_until(closer)
-  if cursor.eat(closer) { kind } else { fail :unclosed }
+fn rest_of_comment(edit cursor: Cursor<Mode>) -> Kind fails Problem {
+  _ = cursor.eat_until("}")
+  if cursor.eat("}") { :comment } else { fail :unclosed }
 }
 
 fn number_or_move(edit cursor: Cursor<Mode>) -> Kind fails Problem {
