@@ -96,6 +96,16 @@ test "a mistyped move is reported, and isn't read as the move that it begins wit
   expect read_game("1. {word} e5") == Game { moves: ["e5"], problems: ["1:4 not_a_move: {word}"] }
 }
 
+test "a word that ends like a move is one problem, and no move" {
+  word = each("8c4", "♘f3", "\u{41a}f3", "e4é", "0-0", "1-0e5")
+  expect read_game("1. e4 e5 2. {word}")
+    == Game { moves: ["e4", "e5"], problems: ["1:13 not_a_move: {word}"] }
+}
+
+test "a move number needs no dot, and no space after its dots" {
+  expect read_game("1.e4 e5 2 Nf3 2...Nc6 1/2-1/2") == Game { moves: ["e4", "e5", "Nf3", "Nc6"] }
+}
+
 const move_parts = "e4 N b 3 x =Q O-O -O z".words().map(word => "{word}")
 
 test "a word is one move or one problem, and is never read in pieces" (picks: List<u8>) {
