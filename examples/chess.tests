@@ -102,6 +102,14 @@ test "a word that ends like a move is one problem, and no move" {
     == Game { moves: ["e4", "e5"], problems: ["1:13 not_a_move: {word}"] }
 }
 
+test "a move may follow a mark that isn't part of a word" {
+  expect read_game("1. e4!e5 *d4+d5") == Game { moves: ["e4", "e5", "d4+", "d5"] }
+}
+
+test "a draw that runs into a word is one problem" {
+  expect read_game("1/2-1/2e4") == Game { problems: ["1:1 not_a_move: 1/2-1/2e4"] }
+}
+
 test "a move number needs no dot, and no space after its dots" {
   expect read_game("1.e4 e5 2 Nf3 2...Nc6 1/2-1/2") == Game { moves: ["e4", "e5", "Nf3", "Nc6"] }
 }
@@ -113,4 +121,62 @@ test "a word is one move or one problem, and is never read in pieces" (picks: Li
   word = "{each("e4", "N", "O-O", "z")}{ending}"
   game = read_game("1. {word}")
   expect game == Game { moves: [word] } or game == Game { problems: ["1:4 not_a_move: {word}"] }
+}
+
+const word_parts: List<Text> = "e4 N c x =Q O-O 8 0 1 - 1-0 0-1 é ♘".words().map(word => "{word}")
+
+const other_parts: List<Text> = [
+  " ",
+  "\n",
+  ".",
+  "+",
+  "!",
+  "*",
+  "/",
+  "$",
+  "(",
+  ")",
+  "1/2-1/2",
+  "\{}",
+  "[]",
+]
+
+fn text_from(parts: [Text], picks: [u8]) -> Text {
+  picks.map(pick => parts[Int(pick) % parts.size]).join("")
+}
+
+// Goes by the word's shape, in which every file is an a and every rank is a 1.
+fn is_move(word: Str) -> Bool {
+  var shape = ""
+  for char in word.chars {
+    shape.push_char(if char is 'a'..='h' { 'a' } else if char is '1'..='8' { '1' } else { char })
+  }
+
+  if shape is "O-O" | "O-O-O" { return true }
+  origin = shape.trim_suffix("=Q").strip_suffix("a1") else return false
+  origin.trim_suffix("x") is "" | "a" | "a1" | "N" | "Na" | "N1" | "Na1"
+}
+
+test "a word gives just what it wholly is, or else one problem" (picks: List<u8>) {
+  word = each(word_parts) + text_from(word_parts, picks.first_items(3))
+  expect read_game("1. {word}")
+    == if is_move(word) {
+      Game { moves: [word] }
+    } else if word is "1-0" | "0-1" or word.bytes.all(byte => byte.is_digit()) {
+      Game {}
+    } else {
+      Game { problems: ["1:4 not_a_move: {word}"] }
+    }
+}
+
+fn is_in_word(byte: u8) -> Bool {
+  byte.is_letter() or byte.is_digit() or byte is '-' | '=' | 128..=255
+}
+
+test "no token starts inside a word, whatever is around it" (picks: List<u8>) {
+  source = text_from(word_parts + other_parts, picks)
+  for token in lexkit.scan(source, Mode.game, recognize).tokens {
+    start = token.span.start
+    expect start == 0 or not (is_in_word(source[start - 1]) and is_in_word(source[start]))
+  }
 }
