@@ -25,6 +25,7 @@
 19. Joining errors changes nothing else. My recognizer is called just as it is without joining, and the good tokens and the unclosed modes are the same, spans included.
 20. Whatever the source holds, none of these gets from it into a shown line: U+0000 to U+001F except the tab, U+007F to U+009F, U+202A to U+202E, and U+2066 to U+2069.
 21. Whatever mark I use, going back never drops a complaint at a token that's still taken afterwards.
+22. The chess demo never gives a part of a word as a move. A word is a run of ASCII letters, digits, `-`, `=` and characters that aren't ASCII.
 
 ## Other rules
 - A cursor from another scan isn't refused, if my recognizer overwrites its own with one. The token ends at that cursor's offset, if that's further on and between two characters of this source, and otherwise nothing was consumed. Unless the token is stalled, this scan keeps at most as many of its own modes as that cursor kept, and adds the ones that were pushed on it.
@@ -32,3 +33,4 @@
 - My message is shown as I gave it, so one with a line break makes more than three lines.
 - Problems are compared with `==`. So one that isn't equal to itself, such as a NaN, is never joined. A run keeps its first part's problem, and each later part is compared with that one.
 - In the chess demo, a tag has to close on the line where it opens, before any other `[` outside its quoted value, which is its first string. Otherwise it's one unclosed problem, up to that line's LF or the source's end, and the next line is read as usual.
+- In the chess demo, a word that isn't wholly a move, a move number or a result is one problem. A move number needs no dot, and no space after its dots. `1/2-1/2` is one result, and if a word runs on from it, all of that is one problem.

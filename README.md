@@ -299,7 +299,8 @@ That a reader has a scan's tokens and unclosed modes is proved of the internal `
 - That `Reader.new_joined` has exactly `scan_joined`'s tokens and unclosed modes. tests/model.tests and tests/reader_model.tests compare them with plain models.
 - Where `skip_mode` stops, with or without joining, and the lines that `show` gives. tests/reader_model.tests and tests/showing.tests compare those with plain models.
 - Speed: test/large.stet scans millions of tokens and two million nested modes, has failures push and pop at that depth, and looks ahead in the two ways advised above. test/large_reader.stet looks, takes, goes back, skips and shows a million modes deep. test/large_joined.stet joins runs of two million errors.
-- The demos, and the four examples above, which test/import.sh runs in a new project after `stet add`.
+- That a reader's `show` and `LineIndex.show` put the `^` in the right columns. The widths come from Stet's `unicode` package.
+- The demos, including that the chess demo never gives a part of a word as a move, and the four examples above, which test/import.sh runs in a new project after `stet add`.
 
 tests/model.tests also compares scans with a plain model, and tests/cursor.tests compares the cursor with a list of characters.
 

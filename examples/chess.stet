@@ -47,12 +47,11 @@ fn recognize(edit cursor: Cursor<Mode>) -> Kind fails Problem {
   }
 
   kind = cursor.eat_operator(fixed) else number_or_move(edit cursor)
-  if kind != :move { return kind }
 
-  // A move is a whole word, so e10 isn't e1 and then a move number.
-  if cursor.eat_while(is_word_char) != "" { fail :not_a_move }
-  _ = cursor.eat_if(char => char is '+' | '#')
-  :move
+  // A word is never read in pieces, so e10 isn't e1 and a move number, nor 8c4 a number and c4.
+  if ends_in_word(cursor.lexeme()) and cursor.eat_while(is_word_char) != "" { fail :not_a_move }
+  if kind == :move { _ = cursor.eat_if(char => char is '+' | '#') }
+  kind
 }
 
 // A tag has to close on its own line, and before another opens, so a missing ] doesn't swallow the
@@ -112,7 +111,15 @@ fn eat_square(edit cursor: Cursor<Mode>) -> Bool {
   cursor.eat_if(is_file) is not none and cursor.eat_if(is_rank) is not none
 }
 
-fn is_word_char(char: Char) -> Bool { char is 'a'..='z' | 'A'..='Z' | '0'..='9' | '-' | '=' }
+fn ends_in_word(text: Str) -> Bool {
+  var rest = text
+  rest.next_back() is some(last) and is_word_char(last)
+}
+
+fn is_word_char(char: Char) -> Bool {
+  char is 'a'..='z' | 'A'..='Z' | '0'..='9' | '-' | '=' or Int(char) > 0x7f
+}
+
 fn is_file(char: Char) -> Bool { char is 'a'..='h' }
 fn is_rank(char: Char) -> Bool { char is '1'..='8' }
 
