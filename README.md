@@ -284,7 +284,7 @@ For a reader, those last two rules are proved only of the step that does the joi
 - The list has each error token, unclosed mode and standing complaint exactly once, in the order given above, and nothing else.
 
 **Showing**
-- The line of source that's prepared for `show` holds none of the characters that it should replace. That each becomes one `�`, and that `show` prints that line, is only tested.
+- Whatever the source holds, the line that's cut from it for `show` has none of the control characters listed above. That each becomes one `�`, that the rest are kept, and how `show` puts its three lines together, are only tested.
 
 ### Where the proofs stop
 The proofs don't see your own types or your recognizer. They're made with the types in proved.stet, where modes and kinds are Ints, and with those of the demos. Two stand-ins take your recognizer's place:
@@ -297,9 +297,8 @@ That a reader has a scan's tokens and unclosed modes is proved of the internal `
 - That `scan` calls the recognizer just once for each token, and `scan_joined` once for each part, and that `eat_if` and `eat_while` ask their test just once about each character.
 - Backtracking, which of the two errors a table gives, and the text of errors and positions.
 - That `Reader.new_joined` has exactly `scan_joined`'s tokens and unclosed modes. tests/model.tests and tests/reader_model.tests compare them with plain models.
-- Where `skip_mode` stops, with or without joining, and the lines that `show` gives. tests/reader_model.tests and tests/showing.tests compare those with plain models.
-- Speed: test/large.stet scans millions of tokens and two million nested modes, has failures push and pop at that depth, and looks ahead in the two ways advised above. test/large_reader.stet looks, takes, goes back, skips and shows a million modes deep. test/large_joined.stet joins runs of two million errors.
-- That a reader's `show` and `LineIndex.show` put the `^` in the right columns. The widths come from Stet's `unicode` package.
+- Where `skip_mode` stops, with or without joining, and the lines that `show` gives, including where the `^` goes. tests/reader_model.tests and tests/showing.tests compare those with plain models. The widths come from Stet's `unicode` package.
+- Speed: test/large.stet scans millions of tokens and two million nested modes, has failures push and pop at that depth, and looks ahead in the two ways advised above. test/large_reader.stet looks, takes, goes back, skips and shows a million modes deep, is refused a mark among a million complaints, and shows long lines of wide, combining and control characters. test/large_joined.stet joins runs of two million errors.
 - The demos, including that the chess demo never gives a part of a word as a move, and the four examples above, which test/import.sh runs in a new project after `stet add`.
 
 tests/model.tests also compares scans with a plain model, and tests/cursor.tests compares the cursor with a list of characters.

@@ -78,6 +78,32 @@ fn check_skips(depth: Size) {
   check("errors and unclosed modes", reader.diagnostics().size == depth)
 }
 
+// The mark is refused each time, with half of the complaints on each side of its place.
+fn check_refusals(size: Size) {
+  source = "(".repeat(size)
+  var reader = read(source), other = read(source)
+  for _ in 0..size / 2 { _ = other.take() }
+  for _ in 0..size {
+    reader.complain("X")
+    _ = reader.take()
+  }
+
+  for _ in 0..size {
+    reader.go_back(other.mark()) catch _ { continue }
+    fail WrongAnswer { name: "refusal" }
+  }
+}
+
+// On one long line of such characters, `show` still reads only the 40 on each side.
+fn check_long_line(char: Str, pointer: Str) {
+  source = char.repeat(200_000)
+  reader = read(source)
+  for at in 50..199_950 {
+    span = lexkit.Span { start: at * char.size, end: source.size }
+    check("long line", reader.show(span, "X").ends_with("…\n{pointer}"))
+  }
+}
+
 fn main() {
   for depth in [200_000, 1_000_000] {
     started = Clock.monotonic()
@@ -87,4 +113,8 @@ fn main() {
 
   check_long_trivia(1_000_000)
   check_skips(1_000_000)
+  check_refusals(1_000_000)
+  check_long_line("日", " ".repeat(81) + "^".repeat(80))
+  check_long_line("\u{301}", " ^")
+  check_long_line("\r", " ".repeat(41) + "^".repeat(40))
 }
