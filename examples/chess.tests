@@ -87,6 +87,14 @@ test "a tag closes on its own line, or else that line is one problem" (picks: Li
   }
 }
 
+test "a lone CR doesn't end a ; comment" {
+  expect read_game("1. e4 ; best\r1... e5\n2. Nf3") == Game { moves: ["e4", "Nf3"] }
+}
+
+test "a comment that lacks its closing brace runs to the next one" {
+  expect read_game(`1. e4 {oops e5 {ok} d5`) == Game { moves: ["e4", "d5"] }
+}
+
 test "a percent sign begins a comment only at the start of a line" {
   expect read_game("1. e4 % e5") == Game { moves: ["e4", "e5"], problems: ["1:7 not_a_move: %"] }
 }
@@ -100,6 +108,10 @@ test "a word that ends like a move is one problem, and no move" {
   word = each("8c4", "♘f3", "\u{41a}f3", "e4é", "0-0", "1-0e5")
   expect read_game("1. e4 e5 2. {word}")
     == Game { moves: ["e4", "e5"], problems: ["1:13 not_a_move: {word}"] }
+}
+
+test "a check sign after a bad word is a problem of its own" {
+  expect read_game("1. ♘f3+") == Game { problems: ["1:4 not_a_move: ♘f3", "1:7 not_a_move: +"] }
 }
 
 test "a move may follow a mark that isn't part of a word" {

@@ -24,6 +24,7 @@ test "empty and repeated spellings are refused" {
   expect operators == shifts
   expect Operators<Int>.of([("+", 1), ("+", 2)]) fails :duplicate("+")
   expect "{OperatorError.duplicate("+")}" == `the operator "+" is already in the table`
+  expect "{OperatorError.empty_spelling}" == "an operator's spelling can't be empty"
 }
 
 // With so few letters, spellings often overlap. The last two have the same first byte.

@@ -103,3 +103,28 @@ test "going back drops a complaint at the token that follows the mark" {
   reader.go_back(mark)
   expect reader.offset() == 1 and listed(reader).is_empty()
 }
+
+test "a refusal says why" {
+  expect "{MarkRefused {}}" == "that mark has been undone, or is another reader's"
+}
+
+test "a later mark works again once I've passed its place, if it hides nothing" {
+  var reader = read("a b c d")
+  first = reader.mark()
+  for _ in 0..2 { _ = reader.take() }
+  later = reader.mark()
+  reader.go_back(first)
+  for _ in 0..3 { _ = reader.take() }
+  reader.complain("X")
+  reader.go_back(later)
+  expect reader.offset() == 3 and listed(reader).is_empty()
+}
+
+test "another reader's mark is used if it fits" {
+  var other = read("a b c d"), reader = read("a b c d")
+  _ = other.take()
+  for _ in 0..3 { _ = reader.take() }
+  reader.complain("X")
+  reader.go_back(other.mark())
+  expect reader.offset() == 1 and listed(reader).is_empty()
+}

@@ -37,6 +37,14 @@ test "an error token isn't trivia, even if every kind is" {
   expect span_of(reader.peek()) == "2-4" and reader.peek(1) is none
 }
 
+test "a byte order mark is an ordinary character" {
+  source = "\u{feff}a"
+  reader = read(source)
+  expect spans_of(reader.tokens()) == ["0-3", "3-4"]
+  expect reader.tokens().map(token => token.outcome) == [:failed(:unexpected), :ok(:name)]
+  expect "{lexkit.LineIndex.new(source).position(3)}" == "1:2"
+}
+
 test "a reader has the tokens that a scan gives" (source: Text) {
   expect read(source).tokens() == lexkit.scan(source, Mode.top, recognize).tokens
 }

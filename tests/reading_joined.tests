@@ -1,5 +1,5 @@
 // A reader with one error token for each run of junk.
-import lexkit { Reader, Span }
+import lexkit { Cursor, Reader, Span }
 import ./junk { Kind, Mode, Problem, described, recognize }
 
 type Parser = Reader<Mode, Kind, Problem, Text>
@@ -62,4 +62,14 @@ test "after a run, the mode that's skipped is the innermost one that it left ope
 test "a mode that's opened inside a run is listed after it, with its opener's span" {
   expect listed(after_taking(0, "<$<"))
     == ["0-3 failed(unexpected)", "0-1 unclosed(round)", "2-3 unclosed(round)"]
+}
+
+fn stall(edit _cursor: Cursor<Mode>) -> Kind fails Problem { :name }
+
+test "a recognizer that always stalls gives one error for each line, and none is trivia" {
+  source = "ab\ncé"
+  runs: List<Text> = ["0-3 stalled", "3-6 stalled"]
+  expect described(lexkit.scan_joined(source, Mode.top, stall).tokens) == runs
+  reader = Parser.new_joined(source, :top, stall, _ => true)
+  expect listed(reader) == runs and reader.trivia().is_empty()
 }

@@ -71,6 +71,15 @@ test "a combining accent takes no column, but still gets a caret if it's the who
   expect shown(source, 1, 3) == "1:2: bad\n{source}\n ^"
 }
 
+test "a tab inside the span gets one caret" {
+  expect shown("a\t日b", 0, 5) == "1:1: bad\na\t日b\n^^^^"
+}
+
+test "a symbol that's text by default takes one column, even before U+FE0F" {
+  source = "©\u{2764}\u{fe0f} $"
+  expect shown(source, 9, 10) == "1:5: bad\n{source}\n   ^"
+}
+
 test "the column and the cut still count characters" {
   expect shown("日".repeat(100), 150, 153) == "1:51: bad\n…{"日".repeat(80)}…\n{" ".repeat(81)}^^"
 }
