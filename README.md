@@ -291,7 +291,7 @@ The proofs don't see your own types or your recognizer. They're made with the ty
 - The first may do anything to its cursor, even swap it for one from another scan, and then return or fail. For it, `scan` and both kinds of reader are proved to end and to tile the source. So are a Scanner's outcomes, and that `peek` agrees with `next`.
 - The second may consume any whole characters, make any pushes and pops, and return or fail, differently at each offset. The rules about open modes, `scan`'s outcomes, `scan_joined`, and a reader having a scan's tokens are proved for this one alone.
 
-That a reader has a scan's tokens and unclosed modes is proved of the internal `Stream` that `Reader.new` makes and keeps. The rules about a test that you pass to `eat_if`, `eat_while` or a reader are proved for any test that has no state or effects.
+That a reader has a scan's tokens and unclosed modes is proved of the internal `NestedScan` that `Reader.new` makes and keeps. The rules about a test that you pass to `eat_if`, `eat_while` or a reader are proved for any test that has no state or effects.
 
 ### Only tested
 - That `scan` calls the recognizer just once for each token, and `scan_joined` once for each part, and that `eat_if` and `eat_while` ask their test just once about each character.

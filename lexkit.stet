@@ -13,6 +13,7 @@ import ./src/lines
 import ./src/operators
 import ./src/reader
 import ./src/scanner
+import ./src/scanning { scan_all }
 import ./src/span
 import ./src/token { is_tiling }
 
@@ -22,6 +23,7 @@ pub type Span = span.Span
 pub type Outcome<Kind: Owned, Problem: Owned> = token.Outcome<Kind, Problem>
 pub type Token<Kind: Owned, Problem: Owned> = token.Token<Kind, Problem>
 pub type Scanner<Mode: Owned> = scanner.Scanner<Mode>
+pub type Scan<Mode: Owned, Kind: Owned, Problem: Owned> = scanning.Scan<Mode, Kind, Problem>
 pub type Operators<Kind: Owned> = operators.Operators<Kind>
 pub type Operator<Kind: Owned> = operators.Operator<Kind>
 pub type OperatorError = operators.OperatorError
@@ -39,20 +41,6 @@ pub type Diagnostic<Mode: Owned, Problem: Owned, Complaint: Owned> =
 
 pub type Cause<Mode: Owned, Problem: Owned, Complaint: Owned> =
   diagnostic.Cause<Mode, Problem, Complaint>
-
-// A whole source, scanned.
-pub data Scan<Mode: Owned, Kind: Owned, Problem: Owned> {
-  tokens: List<Token<Kind, Problem>>,
-  // The modes that were still open at the end, outermost first.
-  unclosed: List<OpenMode<Mode>>,
-}
-
-// Returns true if no token is an error and no mode was left open.
-pub fn Scan.is_clean(self) -> Bool {
-  claim result == (@unclosed.size == 0 and every token in @tokens { token.outcome is :ok(_) })
-
-  @unclosed.is_empty() and not @tokens.any(token => token.is_error())
-}
 
 // Splits all of `source` into tokens. It never fails, since a failure of `recognize` becomes an
 // error token, as Scanner.next describes. If your lexer has no modes, pass `()` for `base_mode`.
@@ -72,24 +60,7 @@ pub fn scan<Mode: Owned + Copy, Kind: Owned, Problem: Owned>(
   // An unclosed mode is never blamed on a stalled token, or on a place that isn't a token.
   claim every open in result.unclosed { has_unstalled_token(result.tokens, open.opened_by) }
 
-  var scanner = Scanner.new(source, base_mode), tokens = List<Token<Kind, Problem>>()
-  while scanner.next(recognize) is some(token) {
-    invariant scanner.source == source and scanner.offset == end_of(tokens)
-    invariant tokens.flat_map(done => done.text.bytes) == source.bytes[..scanner.offset]
-
-    // Each token so far starts where the one before it ends.
-    invariant every i, done in tokens {
-      done.is_piece_of(source) and done.span.start == end_of(tokens[..i])
-    }
-
-    // A stalled token opens no mode, and a mode keeps its span for as long as it's open.
-    invariant every open in scanner.open_modes { has_unstalled_token(tokens, open.opened_by) }
-    decreases source.size - scanner.offset
-
-    tokens.push(token)
-  }
-
-  Scan { tokens, unclosed: scanner.open_modes }
+  scan_all(source, base_mode, recognize, (_, _) => {})
 }
 
 // Scans as `scan` does, and then makes one error token of each run of errors. An error is joined to
@@ -107,7 +78,7 @@ pub fn scan_joined<Mode: Owned + Copy, Kind: Owned, Problem: Owned + Equal>(
   claim is_fully_joined(result.tokens, source)
 
   Scan { tokens, unclosed } = take scan(source, base_mode, recognize)
-  Scan { tokens: join_errors(source, tokens), unclosed }
+  Scan { tokens: join_errors(source, tokens, (_, _) => {}), unclosed }
 }
 
 // Where these tokens stop, which is where the next one has to start.

@@ -8,7 +8,7 @@ import ./lexkit {
 }
 import ./src/cursor { has_char }
 import ./src/joining { join_errors }
-import ./src/stream { Stream }
+import ./src/nesting { NestedScan }
 import ./src/token { is_tiling }
 
 pub data Refused { code: Int }
@@ -287,7 +287,7 @@ fn scan_then_join(source: Str, base_mode: Int, turns: [Turn]) -> Scan<Int, Int, 
   claim terminates
 
   plain = lexkit.scan(source, base_mode, (edit cursor) => play(edit cursor, turns[cursor.start]))
-  Scan { tokens: join_errors(source, plain.tokens), unclosed: plain.unclosed }
+  Scan { tokens: join_errors(source, plain.tokens, (_, _) => {}), unclosed: plain.unclosed }
 }
 
 // Joining never hides a mistake or makes one up. Every byte is in a token with the outcome that it
@@ -306,7 +306,7 @@ pub fn joining_keeps_each_outcome(
     }
   }
 
-  join_errors(source, parts)
+  join_errors(source, parts, (_, _) => {})
 }
 
 spec fn covers(token: Token<Int, Refused>, offset: Int) -> Bool {
@@ -340,7 +340,8 @@ pub fn eat_while_takes_a_run(edit cursor: Cursor<Int>, accepts: fn(Char) -> Bool
   cursor.eat_while(accepts)
 }
 
-// A reader's tokens and unclosed modes are those of a scan.
+// A reader's tokens and unclosed modes are those of a scan. It gets them from a NestedScan, which
+// `Stream.new` claims to keep as it is.
 pub fn readers_have_the_scans_tokens(
   source: Str,
   base_mode: Int,
@@ -349,13 +350,8 @@ pub fn readers_have_the_scans_tokens(
   require turns.size == source.size
   claim same as scan_by_steps
 
-  stream = Stream.new(
-    source,
-    base_mode,
-    (edit cursor) => play(edit cursor, turns[cursor.start]),
-    kind => kind < 0,
-  )
-  Scan { tokens: stream.tokens, unclosed: stream.unclosed }
+  scan = NestedScan.new(source, base_mode, (edit cursor) => play(edit cursor, turns[cursor.start]))
+  Scan { tokens: scan.tokens, unclosed: scan.unclosed }
 }
 
 // Making a reader ends without a panic, whatever the recognizer does and whichever kinds are

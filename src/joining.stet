@@ -6,10 +6,12 @@ must only panic explicitly
 import ../lexkit { end_of }
 import ./token { Token, is_tiling }
 
-// Returns a scan's tokens, with each run of errors joined.
+// Returns a scan's tokens, with each run of errors joined. It calls `on_part` with each part's
+// index, and whether that part was joined to the one before it.
 pub fn join_errors<Kind: Owned, Problem: Owned + Equal>(
   source: Str,
   take parts: List<Token<Kind, Problem>>,
+  on_part: fn(Size, Bool),
 ) -> List<Token<Kind, Problem>> {
   from source, parts
   proved require is_tiling(parts, source)
@@ -19,31 +21,17 @@ pub fn join_errors<Kind: Owned, Problem: Owned + Equal>(
   for done, part in take parts {
     invariant is_joining_of(tokens, (old parts)[..done], source)
 
-    _ = join_or_push(edit tokens, part, source)
+    if edit tokens.last() is some(run) and can_join(run, part) {
+      run.span.end = part.span.end
+      run.text = source.slice(run.span.start, run.span.end) else panic("the parts tile the source")
+      on_part(done, true)
+    } else {
+      tokens.push(part)
+      on_part(done, false)
+    }
   }
 
   tokens
-}
-
-// Joins `part` to the last of the tokens and returns true, or else adds it after them.
-pub fn join_or_push<Kind: Owned, Problem: Owned + Equal>(
-  edit tokens: List<Token<Kind, Problem>>,
-  take part: Token<Kind, Problem>,
-  source: Str,
-) -> Bool {
-  from source, part
-  proved require is_tiling(tokens, source)
-  proved require part.is_piece_of(source) and part.span.start == end_of(tokens)
-  claim is_tiling(tokens, source) and end_of(tokens) == old part.span.end
-
-  if edit tokens.last() is some(run) and can_join(run, part) {
-    run.span.end = part.span.end
-    run.text = source.slice(run.span.start, run.span.end) else panic("the parts tile the source")
-    return true
-  }
-
-  tokens.push(part)
-  false
 }
 
 fn can_join<Kind: Owned, Problem: Owned + Equal>(

@@ -6,6 +6,7 @@ import ./cursor { Cursor }
 import ./diagnostic { Diagnostic }
 import ./joining { is_fully_joined }
 import ./lines { LineIndex }
+import ./nesting { NestedScan }
 import ./span { Span }
 import ./stream { Stream }
 import ./token { Token }
@@ -21,7 +22,7 @@ pub type Reader<Mode: Owned, Kind: Owned, Problem: Owned, Complaint: Owned> {
   complaints: List<Standing<Complaint>> = [],
   // How many complaints have ever stood, including those that were undone.
   made: Int = 0,
-} where place <= stream.tokens.size
+} where place <= stream.scan.tokens.size
   claim every standing in @complaints {
     standing.serial < @made
       and standing.index <= @stream.find_next(@place)
@@ -66,12 +67,10 @@ pub fn Reader.new<Mode: Owned + Copy, Kind: Owned, Problem: Owned, Complaint: Ow
 ) -> Reader<Mode, Kind, Problem, Complaint> {
   from source
   claim result.source() == source and result.taken().size == 0 and result.standing().size == 0
-  claim every index, token in result.tokens() {
-    result.stream.is_trivia_at(index) == (token.outcome is :ok(kind) and is_trivia(kind))
-  }
+  claim result.stream.has_trivia(is_trivia)
 
   Reader {
-    stream: Stream.new(source, base_mode, recognize, is_trivia),
+    stream: Stream.new(NestedScan.new(source, base_mode, recognize), is_trivia),
     lines: LineIndex.new(source),
   }
 }
@@ -85,20 +84,17 @@ pub fn Reader.new_joined<Mode: Owned + Copy, Kind: Owned, Problem: Owned + Equal
 ) -> Reader<Mode, Kind, Problem, Complaint> {
   from source
   claim result.source() == source and result.taken().size == 0 and result.standing().size == 0
-  claim every index, token in result.tokens() {
-    result.stream.is_trivia_at(index) == (token.outcome is :ok(kind) and is_trivia(kind))
-  }
-
+  claim result.stream.has_trivia(is_trivia)
   claim is_fully_joined(result.tokens(), source)
 
   Reader {
-    stream: Stream.new_joined(source, base_mode, recognize, is_trivia),
+    stream: Stream.new(NestedScan.new(source, base_mode, recognize).joined(), is_trivia),
     lines: LineIndex.new(source),
   }
 }
 
 // Returns all of the source's tokens, trivia included, wherever the reader is.
-pub fn Reader.tokens(self) -> [Token<Kind, Problem>] { @stream.tokens }
+pub fn Reader.tokens(self) -> [Token<Kind, Problem>] { @stream.scan.tokens }
 
 // Returns the byte offset of the reader's place, which is the end of the last token that it took.
 pub fn Reader.offset(self) -> Size {
@@ -110,25 +106,25 @@ pub fn Reader.offset(self) -> Size {
 
 // Returns the next token, or the one that's `ahead` tokens after it. Returns none past the end.
 pub fn Reader.peek(self, ahead: Size = 0) -> read Token<Kind, Problem>? {
-  claim (result is none) == (@stream.count_significant(@place, @stream.tokens.size) <= ahead)
+  claim (result is none) == (@stream.count_significant(@place, @tokens().size) <= ahead)
   claim if result is some(token) {
-    any index in @place..@stream.tokens.size {
-      identical(@stream.tokens[index], token)
+    any index in @place..@tokens().size {
+      identical(@tokens()[index], token)
         and not @stream.is_trivia_at(index)
         and @stream.count_significant(@place, index) == ahead
     }
   }
 
-  @stream.tokens.get(@stream.find_next(@place, ahead))
+  @tokens().get(@stream.find_next(@place, ahead))
 }
 
 // Returns the trivia from here up to the next token, or up to the end.
 pub fn Reader.trivia(self) -> [Token<Kind, Problem>] {
-  claim identical(result, @stream.tokens[@place..@place + result.size])
+  claim identical(result, @tokens()[@place..@place + result.size])
     and not @stream.is_trivia_at(@place + result.size)
   claim every index in @place..@place + result.size { @stream.is_trivia_at(index) }
 
-  @stream.tokens[@place..@stream.find_next(@place)]
+  @tokens()[@place..@stream.find_next(@place)]
 }
 
 // Takes the next token, even if it's an error, and passes the trivia before it. If there's no next
@@ -139,9 +135,9 @@ pub fn Reader.take<Mode: Owned, Kind: Owned + Copy, Problem: Owned + Copy, Compl
   claim identical(result, (old self).peek()) and @has_taken(old self, result)
 
   next = @stream.find_next(@place)
-  if next == @stream.tokens.size { return none }
+  if next == @tokens().size { return none }
   @place = next + 1
-  @stream.tokens[next]
+  @tokens()[next]
 }
 
 // Takes the next token if it's good and its kind passes the test. Otherwise it doesn't move.
@@ -166,8 +162,8 @@ pub fn Reader.skip_mode<Mode: Owned, Kind: Owned + Copy, Problem: Owned + Copy, 
   claim result.size > 0 or @taken().size == @tokens().size
 
   start = @place
-  @place = @stream.end_of_mode(start)
-  copy @stream.tokens[start..@place]
+  @place = @stream.scan.end_of_mode(start)
+  copy @tokens()[start..@place]
 }
 
 // Takes the next token as take_if does, or else complains.
@@ -259,8 +255,8 @@ pub fn Reader.diagnostics<Mode: Owned + Copy, Kind: Owned, Problem: Owned + Copy
 
   claim keeps_ties(result, entries, (a, b) => a.span.start < b.span.start)
 
-  var all = @stream.tokens.filter_map(token => of_error<Mode, Kind, Problem, Complaint>(token))
-  for done, open in @stream.unclosed {
+  var all = @tokens().filter_map(token => of_error<Mode, Kind, Problem, Complaint>(token))
+  for done, open in @stream.scan.unclosed {
     invariant identical(all, @errors() + @unclosed()[..done])
 
     all.push(Diagnostic { span: open.opened_by, cause: :unclosed(open.mode) })
@@ -297,10 +293,10 @@ fn of_error<Mode: Owned, Kind: Owned, Problem: Owned + Copy, Complaint: Owned>(
   }
 }
 
-pub spec fn Reader.source(self) -> [u8] { @stream.source.bytes }
+pub spec fn Reader.source(self) -> [u8] { @stream.scan.source.bytes }
 
 // The tokens before the reader's place, trivia included.
-pub spec fn Reader.taken(self) -> [Token<Kind, Problem>] { @stream.tokens[..@place] }
+pub spec fn Reader.taken(self) -> [Token<Kind, Problem>] { @tokens()[..@place] }
 
 // Whether `token` came next for `earlier`, and just it and its trivia have been taken since. If
 // there's no token, nothing has been.
@@ -324,7 +320,7 @@ pub spec fn Reader.has_complained(
   complaint: Complaint,
 ) -> Bool {
   next = earlier.peek()
-  span = next?.span else Span { start: @stream.source.size, end: @stream.source.size }
+  span = next?.span else Span { start: @stream.scan.source.size, end: @stream.scan.source.size }
   is_reported = if next is some(token) { token.is_error() } else { @unclosed().size > 0 }
   if is_reported or earlier.standing().any(entry => entry.span == span) {
     identical(@standing(), earlier.standing())
@@ -349,7 +345,7 @@ pub spec fn Reader.continues(self, earlier: Reader<Mode, Kind, Problem, Complain
 
 // An entry for each of the source's error tokens.
 pub spec fn Reader.errors(self) -> [Diagnostic<Mode, Problem, Complaint>] {
-  @stream.tokens
+  @tokens()
     .filter(token => token.outcome is not :ok(_))
     .map(token => Diagnostic<Mode, Problem, Complaint> {
       span: token.span,
@@ -359,7 +355,7 @@ pub spec fn Reader.errors(self) -> [Diagnostic<Mode, Problem, Complaint>] {
 
 // An entry for each mode that never closes, outermost first.
 pub spec fn Reader.unclosed(self) -> [Diagnostic<Mode, Problem, Complaint>] {
-  @stream.unclosed.map(open => Diagnostic<Mode, Problem, Complaint> {
+  @stream.scan.unclosed.map(open => Diagnostic<Mode, Problem, Complaint> {
     span: open.opened_by,
     cause: :unclosed(open.mode),
   })
