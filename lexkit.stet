@@ -15,7 +15,8 @@ import ./src/reader
 import ./src/scanner
 import ./src/scanning { scan_all }
 import ./src/span
-import ./src/token { is_tiling }
+import ./src/tiling { is_tiling }
+import ./src/token
 
 pub type Cursor<Mode: Owned> = cursor.Cursor<Mode>
 pub type OpenMode<Mode: Owned> = cursor.OpenMode<Mode>
@@ -51,11 +52,7 @@ pub fn scan<Mode: Owned + Copy, Kind: Owned, Problem: Owned>(
 ) -> Scan<Mode, Kind, Problem> {
   from source
   claim result.tokens.flat_map(token => token.text.bytes) == source.bytes
-  claim every i, token in result.tokens {
-    token.is_piece_of(source) and token.span.start == end_of(result.tokens[..i])
-  }
-
-  claim end_of(result.tokens) == source.size
+  claim is_tiling(result.tokens, source)
 
   // An unclosed mode is never blamed on a stalled token, or on a place that isn't a token.
   claim every open in result.unclosed { has_unstalled_token(result.tokens, open.opened_by) }
@@ -74,16 +71,18 @@ pub fn scan_joined<Mode: Owned + Copy, Kind: Owned, Problem: Owned + Equal>(
   recognize: fn(edit Cursor<Mode>) -> Kind fails Problem,
 ) -> Scan<Mode, Kind, Problem> {
   from source
-  claim is_tiling(result.tokens, source) and end_of(result.tokens) == source.size
+  claim is_tiling(result.tokens, source)
   claim is_fully_joined(result.tokens, source)
 
   Scan { tokens, unclosed } = take scan(source, base_mode, recognize)
   Scan { tokens: join_errors(source, tokens, (_, _) => {}), unclosed }
 }
 
+// The rest are for users' own claims, which can't import from src/.
+
 // Where these tokens stop, which is where the next one has to start.
 pub spec fn end_of<Kind: Owned, Problem: Owned>(tokens: [Token<Kind, Problem>]) -> Int {
-  if tokens.size == 0 { 0 } else { tokens[tokens.size - 1].span.end }
+  tiling.end_of(tokens)
 }
 
 // Whether one of these tokens has exactly this span, and isn't stalled.
@@ -91,5 +90,5 @@ pub spec fn has_unstalled_token<Kind: Owned, Problem: Owned>(
   tokens: [Token<Kind, Problem>],
   span: Span,
 ) -> Bool {
-  any token in tokens { token.span == span and token.outcome is not :stalled }
+  token.has_unstalled_token(tokens, span)
 }

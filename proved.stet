@@ -9,7 +9,7 @@ import ./lexkit {
 import ./src/cursor { has_char }
 import ./src/joining { join_errors }
 import ./src/nesting { NestedScan }
-import ./src/token { is_tiling }
+import ./src/tiling { end_of, is_tiling_up_to }
 
 pub data Refused { code: Int }
 
@@ -296,8 +296,8 @@ pub fn joining_keeps_each_outcome(
   source: Str,
   parts: List<Token<Int, Refused>>,
 ) -> List<Token<Int, Refused>> {
-  proved require is_tiling(parts, source)
-  claim is_tiling(result, source) and lexkit.end_of(result) == lexkit.end_of(parts)
+  proved require is_tiling_up_to(parts, source, end_of(parts))
+  claim is_tiling_up_to(result, source, end_of(parts))
   claim every offset: Int {
     every token in result {
       every part in parts {

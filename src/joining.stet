@@ -3,8 +3,8 @@
 
 must only panic explicitly
 
-import ../lexkit { end_of }
-import ./token { Token, is_tiling }
+import ./tiling { end_of, is_tiling_up_to }
+import ./token { Token }
 
 // Returns a scan's tokens, with each run of errors joined. It calls `on_part` with each part's
 // index, and whether that part was joined to the one before it.
@@ -14,7 +14,7 @@ pub fn join_errors<Kind: Owned, Problem: Owned + Equal>(
   on_part: fn(Size, Bool),
 ) -> List<Token<Kind, Problem>> {
   from source, parts
-  proved require is_tiling(parts, source)
+  proved require is_tiling_up_to(parts, source, end_of(parts))
   claim is_joining_of(result, old parts, source)
 
   var tokens = List<Token<Kind, Problem>>()
@@ -54,8 +54,7 @@ pub spec fn is_joining_of<Kind: Owned, Problem: Owned + Equal>(
   source: Str,
 ) -> Bool {
   end = end_of(parts)
-  is_tiling(tokens, source)
-    and end_of(tokens) == end
+  is_tiling_up_to(tokens, source, end)
     and every token in tokens { token.span.end <= end }
     and every part in parts { part.span.end <= end }
     and stand_for(tokens, parts, source)

@@ -3,12 +3,12 @@
 
 must only panic explicitly
 
-import ../lexkit { end_of }
 import ./cursor { Cursor, OpenMode }
 import ./joining { is_joining_of, join_errors }
 import ./scanning { Scan, scan_all }
 import ./span { Span }
-import ./token { Token, are_in_order, is_tiling }
+import ./tiling { are_in_order, is_tiling }
+import ./token { Token }
 
 // Of the modes that were open before a token, it `kept` this many, and left `depth` open in all.
 // The depth alone wouldn't show that a token popped one mode and pushed another.
@@ -21,8 +21,8 @@ pub type NestedScan<Mode: Owned, Kind: Owned, Problem: Owned> {
   pub readonly unclosed: List<OpenMode<Mode>>,
   nesting: List<Nesting>,
 }
-  claim is_tiling(@tokens, @source) and end_of(@tokens) == @source.size
-  claim are_in_order(@tokens) and @nesting.size == @tokens.size
+  claim is_tiling(@tokens, @source) and are_in_order(@tokens)
+  claim @nesting.size == @tokens.size
 
 pub fn NestedScan.new<Mode: Owned + Copy, Kind: Owned, Problem: Owned>(
   source: Str,

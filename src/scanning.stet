@@ -2,11 +2,11 @@
 
 must only panic explicitly
 
-import ../lexkit { end_of, has_unstalled_token }
 import ./cursor { Cursor, OpenMode }
 import ./scanner { Scanner }
 import ./span { Span }
-import ./token { Token, are_in_order, is_tiling }
+import ./tiling { are_in_order, is_tiling_up_to }
+import ./token { Token, has_unstalled_token }
 
 // A whole source, scanned.
 pub data Scan<Mode: Owned, Kind: Owned, Problem: Owned> {
@@ -34,11 +34,11 @@ pub fn scan_all<Mode: Owned + Copy, Kind: Owned, Problem: Owned>(
 
   var scanner = Scanner.new(source, base_mode), tokens = List<Token<Kind, Problem>>()
   while scanner.next(recognize) is some(token) {
-    invariant scanner.source == source and scanner.offset == end_of(tokens)
+    invariant scanner.source == source
     invariant tokens.flat_map(done => done.text.bytes) == source.bytes[..scanner.offset]
 
     // Each token so far starts where the one before it ends.
-    invariant is_tiling(tokens, source) and are_in_order(tokens)
+    invariant is_tiling_up_to(tokens, source, scanner.offset) and are_in_order(tokens)
 
     // A stalled token opens no mode, and a mode keeps its span for as long as it's open.
     invariant every open in scanner.open_modes { has_unstalled_token(tokens, open.opened_by) }

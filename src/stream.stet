@@ -2,9 +2,9 @@
 
 must only panic explicitly
 
-import ../lexkit { end_of }
 import ./nesting { NestedScan }
 import ./span { Span }
+import ./tiling { end_of }
 
 // A stream never changes. A place in it is the number of tokens before that place, trivia included.
 pub type Stream<Mode: Owned, Kind: Owned, Problem: Owned> {

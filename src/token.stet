@@ -2,7 +2,6 @@
 
 must only panic explicitly
 
-import ../lexkit { end_of }
 import ./span { Span }
 
 // What the recognizer made of a piece of the source. A token is an error unless it's `ok`.
@@ -40,19 +39,10 @@ pub spec fn Token.is_piece_of(self, source: Str) -> Bool {
     and @text.bytes == source.bytes[@span.start..@span.end]
 }
 
-// Whether each token is a piece of `source`, and starts where the one before it ends.
-pub spec fn is_tiling<Kind: Owned, Problem: Owned>(
+// Whether one of these tokens has exactly this span, and isn't stalled.
+pub spec fn has_unstalled_token<Kind: Owned, Problem: Owned>(
   tokens: [Token<Kind, Problem>],
-  source: Str,
+  span: Span,
 ) -> Bool {
-  every i, token in tokens {
-    token.is_piece_of(source) and token.span.start == end_of(tokens[..i])
-  }
-}
-
-// It follows that no two tokens have the same span.
-pub spec fn are_in_order<Kind: Owned, Problem: Owned>(tokens: [Token<Kind, Problem>]) -> Bool {
-  every j in 0..tokens.size {
-    every i in 0..j { tokens[i].span.start < tokens[j].span.start }
-  }
+  any token in tokens { token.span == span and token.outcome is not :stalled }
 }
