@@ -1,6 +1,7 @@
 // A parser's complaints, and the list that they join.
 import lexkit { Cursor }
-import ./sums { Kind, Mode, Problem, Sums, listed, read, span_of }
+import ./helpers { listed, span_of }
+import ./sums_lexer { Kind, Mode, Problem, Sums, read }
 
 test "a complaint about an empty source is listed at 0-0" {
   var reader = read("")

@@ -1,6 +1,7 @@
 // Scanning with one error token for each run of junk.
 import lexkit { Cursor, OpenMode, Reader, Span, scan, scan_joined }
-import ./junk { Mode, described, recognize }
+import ./helpers { described }
+import ./junk_lexer { Mode, recognize }
 
 fn joined(source: Str) -> List<Text> { described(scan_joined(source, Mode.top, recognize).tokens) }
 

@@ -1,6 +1,7 @@
 // Marking a reader's place, and going back to it.
 import lexkit { MarkRefused }
-import ./sums { listed, read, span_of, spans_of }
+import ./helpers { listed, span_of, spans_of }
+import ./sums_lexer { read }
 
 test "going back restores the place and its trivia, as often as I like" {
   var reader = read("a b c")

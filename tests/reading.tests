@@ -1,6 +1,7 @@
 // Looking at a reader's tokens, and taking them.
 import lexkit
-import ./sums { Mode, Sums, listed, read, recognize, span_of, spans_of }
+import ./helpers { listed, span_of, spans_of }
+import ./sums_lexer { Mode, Sums, read, recognize }
 
 test "looking and taking pass over trivia, and stop at the end" {
   var reader = read(" a + b ")

@@ -1,23 +1,10 @@
 // A reader with one error token for each run of junk.
 import lexkit { Cursor, Reader, Span }
-import ./junk { Kind, Mode, Problem, described, recognize }
-
-type Parser = Reader<Mode, Kind, Problem, Text>
-
-fn after_taking(count: Size, source: Str) -> Parser {
-  var reader = Parser.new_joined(source, :top, recognize, kind => kind == :spaces)
-  for _ in 0..count { _ = reader.take() }
-  reader
-}
-
-fn listed(reader: Parser) -> List<Text> {
-  reader.diagnostics().map(entry => "{entry.span.start}-{entry.span.end} {entry.cause}")
-}
-
-fn skip(edit reader: Parser) -> Text { reader.skip_mode().map(token => token.text).join("") }
+import ./helpers { after_taking, described, listed, skip }
+import ./junk_lexer { Junk, Kind, Mode, Problem, read_joined, recognize }
 
 test "a run is one error when I look, complain, list and take" {
-  var reader = after_taking(1, "a $$$ b")
+  var reader = after_taking(1, read_joined("a $$$ b"))
   expect reader.peek(0)?.span == Span { start: 2, end: 5 }
   expect reader.peek(1)?.span == Span { start: 6, end: 7 }
   expect reader.expect(kind => kind == :name, "X") is none and reader.offset() == 1
@@ -27,12 +14,12 @@ test "a run is one error when I look, complain, list and take" {
 }
 
 test "a reader joins nothing unless I ask" {
-  expect listed(Parser.new("??", :top, recognize, _ => false)) == ["0-1 stalled", "1-2 stalled"]
-  expect listed(after_taking(0, "??")) == ["0-2 stalled"]
+  expect listed(Junk.new("??", :top, recognize, _ => false)) == ["0-1 stalled", "1-2 stalled"]
+  expect listed(read_joined("??")) == ["0-2 stalled"]
 }
 
 test "a skip passes over runs, and the list has each once" {
-  var reader = after_taking(1, "(a $$ (b) $$) (c")
+  var reader = after_taking(1, read_joined("(a $$ (b) $$) (c"))
   expect described(reader.skip_mode()) == [
     "1-2 name", "2-3 spaces", "3-5 unexpected", "5-6 spaces", "6-7 open", "7-8 name", "8-9 close",
     "9-10 spaces", "10-12 unexpected", "12-13 close",
@@ -45,22 +32,22 @@ test "a skip passes over runs, and the list has each once" {
 test "a run ends a skip if any part of it closes my mode, even if a later part opens another" {
   run = each(">$$", "$>$", "$$>", "><$", "$><", "<>>")
   source = "(a{run}b)c"
-  var reader = after_taking(1, source)
+  var reader = after_taking(1, read_joined(source))
   expect skip(edit reader) == "a{run}"
 }
 
 test "a run that closes only what it opened doesn't end a skip" {
-  var reader = after_taking(1, "(a<$>b)c")
+  var reader = after_taking(1, read_joined("(a<$>b)c"))
   expect skip(edit reader) == "a<$>b)"
 }
 
 test "after a run, the mode that's skipped is the innermost one that it left open" {
-  var reader = after_taking(1, "$<<>$a)b")
+  var reader = after_taking(1, read_joined("$<<>$a)b"))
   expect skip(edit reader) == "a)"
 }
 
 test "a mode that's opened inside a run is listed after it, with its opener's span" {
-  expect listed(after_taking(0, "<$<"))
+  expect listed(read_joined("<$<"))
     == ["0-3 failed(unexpected)", "0-1 unclosed(round)", "2-3 unclosed(round)"]
 }
 
@@ -70,6 +57,6 @@ test "a recognizer that always stalls gives one error for each line, and none is
   source = "ab\ncé"
   runs: List<Text> = ["0-3 stalled", "3-6 stalled"]
   expect described(lexkit.scan_joined(source, Mode.top, stall).tokens) == runs
-  reader = Parser.new_joined(source, :top, stall, _ => true)
+  reader = Junk.new_joined(source, :top, stall, _ => true)
   expect listed(reader) == runs and reader.trivia().is_empty()
 }

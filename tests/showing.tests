@@ -1,7 +1,7 @@
 // Showing a span in its line of source.
 import lexkit { LineIndex, Span }
 import unicode
-import ./sums { read }
+import ./sums_lexer { read }
 
 fn shown(source: Str, start: Size, end: Size) -> Text {
   read(source).show(Span { start, end }, "bad")

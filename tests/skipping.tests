@@ -1,17 +1,10 @@
 // Recovering from a mistake by skipping the rest of a mode.
 import lexkit { Cursor }
-import ./sums { Kind, Mode, Problem, Sums, listed, read, recognize, span_of, spans_of }
-
-fn after_taking(count: Size, source: Str) -> Sums {
-  var reader = read(source)
-  for _ in 0..count { _ = reader.take() }
-  reader
-}
-
-fn skip(edit reader: Sums) -> Text { reader.skip_mode().map(token => token.text).join("") }
+import ./helpers { after_taking, listed, skip, span_of, spans_of }
+import ./sums_lexer { Kind, Mode, Problem, Sums, read, recognize }
 
 test "a skip passes over nested modes and errors, and takes the closer" {
-  var reader = after_taking(3, "(a + + (b) é) c")
+  var reader = after_taking(3, read("(a + + (b) é) c"))
   _ = reader.expect(kind => kind == :name, "X")
   expect spans_of(reader.skip_mode())
     == ["4-5", "5-6", "6-7", "7-8", "8-9", "9-10", "10-11", "11-13", "13-14"]
@@ -20,24 +13,24 @@ test "a skip passes over nested modes and errors, and takes the closer" {
 }
 
 test "a failure closes a mode, and so does a token that pops it and pushes another" {
-  var reader = after_taking(1, "(a|b!c d")
+  var reader = after_taking(1, read("(a|b!c d"))
   for text in ["a|", "b!", "c d", ""] { expect skip(edit reader) == text }
 }
 
 test "trivia can close a mode" {
-  var reader = after_taking(1, "#a\n b")
+  var reader = after_taking(1, read("#a\n b"))
   expect skip(edit reader) == "a\n"
   expect spans_of(reader.trivia()) == ["3-4"] and span_of(reader.peek()) == "4-5"
 }
 
 test "the mode that's skipped is the one at my place, and not the one at the next token" {
-  var reader = after_taking(3, "(#a\n b) c")
+  var reader = after_taking(3, read("(#a\n b) c"))
   expect skip(edit reader) == "\n"
   expect skip(edit reader) == " b)"
 }
 
 test "a nested mode that's replaced doesn't end the skip" {
-  var reader = after_taking(1, "((a|b))c")
+  var reader = after_taking(1, read("((a|b))c"))
   expect skip(edit reader) == "(a|b))"
 }
 

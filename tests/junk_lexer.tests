@@ -1,9 +1,10 @@
 // The lexer that the tests of joining share.
-import lexkit { Cursor, Token }
+import lexkit { Cursor, Reader }
 
 pub type Mode = top | round
 pub type Kind = spaces | name | open | close
 pub type Problem = unexpected | unterminated
+pub type Junk = Reader<Mode, Kind, Problem, Text>
 
 const letters = ascii_set_where(c => c is 'a'..='z' | 'A'..='Z')
 
@@ -25,15 +26,6 @@ pub fn recognize(edit cursor: Cursor<Mode>) -> Kind fails Problem {
   fail :unexpected
 }
 
-// Writes each token as "0-1 name", "2-4 unexpected" or "4-5 stalled".
-pub fn described(tokens: [Token<Kind, Problem>]) -> List<Text> {
-  tokens.map(token => {
-    what: Text = match token.outcome {
-      :ok(kind) => kind.name
-      :failed(problem) => problem.name
-      :stalled => "stalled"
-    }
-
-    "{token.span.start}-{token.span.end} {what}"
-  })
+pub fn read_joined(source: Str) -> Junk {
+  Junk.new_joined(source, :top, recognize, kind => kind == :spaces)
 }

@@ -1,5 +1,5 @@
 // The lexer that the reader's tests share.
-import lexkit { Cursor, Reader, Token }
+import lexkit { Cursor, Reader }
 
 pub type Mode = top | round | directive
 pub type Kind = spaces | line_feed | name | plus | open | close | bar | hash
@@ -32,21 +32,4 @@ pub fn recognize(edit cursor: Cursor<Mode>) -> Kind fails Problem {
 
 pub fn read(source: Str) -> Sums {
   Sums.new(source, :top, recognize, kind => kind is :spaces | :line_feed)
-}
-
-// Writes a token's span as "1-2".
-pub fn span_of(token: Token<Kind, Problem>?) -> Text {
-  if token is some(found) { "{found.span.start}-{found.span.end}" } else { "none" }
-}
-
-pub fn spans_of(tokens: [Token<Kind, Problem>]) -> List<Text> {
-  tokens.map(token => span_of(token))
-}
-
-// Writes each entry of the list as "2-4 failed(unexpected)", or for a complaint as "5-6 X".
-pub fn listed(reader: Sums) -> List<Text> {
-  reader.diagnostics().map(entry => {
-    what: Text = if entry.cause is :complaint(text) { text } else { "{entry.cause}" }
-    "{entry.span.start}-{entry.span.end} {what}"
-  })
 }
