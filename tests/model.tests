@@ -1,5 +1,5 @@
 // Compares the package with a plain model, under recognizers that do anything at all.
-import lexkit { Cursor, OpenMode, Reader, Scanner, Span, Token }
+import lexkit { Cursor, OpenMode, Reader, Scan, Scanner, Span, Token }
 
 type Move = eat | push(u8) | pop
 data Turn { moves: List<Move>, should_fail: Bool }
@@ -21,6 +21,15 @@ fn play(edit cursor: Cursor<u8>, turn: Turn) -> u8 fails Refused {
 
 fn turn_at(turns: [Turn], offset: Size) -> Turn {
   if turns.is_empty() { Turn { moves: [], should_fail: false } } else { turns[offset % turns.size] }
+}
+
+// Plays the turn for the offset that it's called at.
+fn recognize(edit cursor: Cursor<u8>, turns: [Turn]) -> u8 fails Refused {
+  play(edit cursor, turn_at(turns, cursor.start))
+}
+
+fn scan_with(source: Str, turns: [Turn]) -> Scan<u8, u8, Refused> {
+  lexkit.scan(source, u8(0), (edit cursor) => recognize(edit cursor, turns))
 }
 
 data Piece { outcome: lexkit.Outcome<u8, Refused>, text: Text, span: Span }
@@ -64,8 +73,7 @@ fn pieces_of(tokens: [Token<u8, Refused>]) -> List<Piece> {
 }
 
 test "a scan agrees with the model" (source: Text, turns: List<Turn>) {
-  result =
-    lexkit.scan(source, u8(0), (edit cursor) => play(edit cursor, turn_at(turns, cursor.start)))
+  result = scan_with(source, turns)
   (pieces, open) = model(source, turns)
   expect pieces_of(result.tokens) == pieces
   expect result.unclosed == open
@@ -93,11 +101,7 @@ test "a scan and a reader that join errors agree with the model" (
   turns: List<Turn>,
 ) {
   source = lines.join(each("\n", "\r\n", "\r"))
-  result = lexkit.scan_joined(
-    source,
-    u8(0),
-    (edit cursor) => play(edit cursor, turn_at(turns, cursor.start)),
-  )
+  result = lexkit.scan_joined(source, u8(0), (edit cursor) => recognize(edit cursor, turns))
   (parts, open) = model(source, turns)
   expect pieces_of(result.tokens) == joined(source, parts) and result.unclosed == open
   expect result.is_clean() == (open.is_empty() and parts.all(part => part.outcome is :ok(_)))
@@ -105,7 +109,7 @@ test "a scan and a reader that join errors agree with the model" (
   reader = Reader<u8, u8, Refused, Int>.new_joined(
     source,
     0,
-    (edit cursor) => play(edit cursor, turn_at(turns, cursor.start)),
+    (edit cursor) => recognize(edit cursor, turns),
     kind => kind == 0,
   )
   expect reader.tokens() == result.tokens
@@ -116,8 +120,7 @@ test "peeking, even with another recognizer, doesn't change what comes next" (
   turns: List<Turn>,
   other: Turn,
 ) {
-  result =
-    lexkit.scan(source, u8(0), (edit cursor) => play(edit cursor, turn_at(turns, cursor.start)))
+  result = scan_with(source, turns)
   var scanner = Scanner<u8>.new(source, 0)
   for token in result.tokens {
     turn = turn_at(turns, token.span.start)
