@@ -24,11 +24,15 @@ test "a move that a tag or a comment mentions isn't played" {
   expect read_game("{aside}\n1. d4 d5") == Game { moves: ["d4", "d5"] }
 }
 
+fn text_from(parts: [Text], picks: [u8]) -> Text {
+  picks.map(pick => parts[Int(pick) % parts.size]).join("")
+}
+
 // Each of these means something in a game, or might seem to end a tag or a comment.
 const remarks = `e4 ? [ ] " \ { } ( ) ; % é`.words().map(word => "{word}")
 
 test "nothing that a tag or a comment says is taken for part of the game" (picks: List<u8>) {
-  words = picks.map(pick => remarks[Int(pick) % remarks.size]).join("")
+  words = text_from(remarks, picks)
   escaped = words.replace("\\", "\\\\").replace("\"", "\\\"")
   aside = each("[Event \"{escaped}\"]", "\{{words.replace("}", "")}}", ";{words}\n", "\n%{words}\n")
   source = "{aside}1. d4 {aside} d5"
@@ -72,10 +76,10 @@ fn size_of_tag(line: [u8]) -> Size? {
   none
 }
 
-const tag_parts = ["[", "]", "\"", "\\", " e4 ", "\r", "é"]
+const tag_parts: List<Text> = ["[", "]", "\"", "\\", " e4 ", "\r", "é"]
 
 test "a tag closes on its own line, or else that line is one problem" (picks: List<u8>) {
-  line = "[" + picks.first_items(8).map(pick => tag_parts[Int(pick) % tag_parts.size]).join("")
+  line = "[" + text_from(tag_parts, picks.first_items(8))
   next_game = "\n1. d4 *\n[Site \"b\"]\n"
   if size_of_tag(line) is some(size) {
     first = lexkit.scan(line + next_game, Mode.game, recognize).tokens[0]
@@ -126,16 +130,9 @@ test "a move number needs no dot, and no space after its dots" {
   expect read_game("1.e4 e5 2 Nf3 2...Nc6 1/2-1/2") == Game { moves: ["e4", "e5", "Nf3", "Nc6"] }
 }
 
-const move_parts = "e4 N b 3 x =Q O-O -O z".words().map(word => "{word}")
-
-test "a word is one move or one problem, and is never read in pieces" (picks: List<u8>) {
-  ending = picks.first_items(4).map(pick => move_parts[Int(pick) % move_parts.size]).join("")
-  word = "{each("e4", "N", "O-O", "z")}{ending}"
-  game = read_game("1. {word}")
-  expect game == Game { moves: [word] } or game == Game { problems: ["1:4 not_a_move: {word}"] }
-}
-
-const word_parts: List<Text> = "e4 N c x =Q O-O 8 0 1 - 1-0 0-1 é ♘".words().map(word => "{word}")
+// Words of the first few parts are often moves, or nearly. The rest add numbers, results and junk.
+const move_parts: List<Text> = ["e4", "N", "b", "3", "x", "=Q", "O-O", "-O", "z"]
+const word_parts: List<Text> = move_parts + ["c", "8", "0", "1", "-", "1-0", "0-1", "é", "♘"]
 
 const other_parts: List<Text> = [
   " ",
@@ -153,10 +150,6 @@ const other_parts: List<Text> = [
   "[]",
 ]
 
-fn text_from(parts: [Text], picks: [u8]) -> Text {
-  picks.map(pick => parts[Int(pick) % parts.size]).join("")
-}
-
 // Goes by the word's shape, in which every file is an a and every rank is a 1.
 fn is_move(word: Str) -> Bool {
   var shape = ""
@@ -170,7 +163,8 @@ fn is_move(word: Str) -> Bool {
 }
 
 test "a word gives just what it wholly is, or else one problem" (picks: List<u8>) {
-  word = each(word_parts) + text_from(word_parts, picks.first_items(3))
+  parts = each(move_parts, word_parts)
+  word = each(parts) + text_from(parts, picks.first_items(each(3, 4)))
   expect read_game("1. {word}")
     == if is_move(word) {
       Game { moves: [word] }
