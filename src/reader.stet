@@ -19,36 +19,36 @@ pub type Reader<Mode: Owned, Kind: Owned, Problem: Owned, Complaint: Owned> {
   // How many tokens have been taken, trivia included.
   place: Size = 0,
   // In the order they were made, which is also their order in the source.
-  complaints: List<Standing<Complaint>> = [],
+  complaints: List<ComplaintRecord<Complaint>> = [],
   // How many complaints have ever stood, including those that were undone.
   made: Int = 0,
 } where place <= stream.scan.tokens.size
-  claim every standing in @complaints {
-    standing.serial < @made
-      and standing.index <= @stream.find_next(@place)
-      and not @stream.has_mistake_at(standing.index)
+  claim every record in @complaints {
+    record.serial < @made
+      and record.index <= @stream.find_next(@place)
+      and not @stream.has_mistake_at(record.index)
   }
 
-  // No two complaints stand at one token.
+  // Complaints are in order, and no two stand at one token.
   claim every j, later in @complaints {
-    every standing in @complaints[..j] { standing.index < later.index }
+    every record in @complaints[..j] { record.index < later.index and record.serial < later.serial }
   }
   claim every pub method { identical(@stream, old @stream) }
   claim every pub method except [go_back] { @continues(old self) }
 
   // Nothing drops a complaint at a token that's still taken afterwards.
   claim every pub method {
-    every i, standing in old @complaints {
-      if standing.index < @place { identical(@complaints.get(i), some(standing)) }
+    every i, record in old @complaints {
+      if record.index < @place { identical(@complaints.get(i), some(record)) }
     }
   }
 
 // A complaint that stands at the token with this index, or at the end if no token has it. `serial`
 // is how many were made before it, which tells it from an undone one that it replaced.
-type Standing<Complaint: Owned> { complaint: Complaint, index: Size, serial: Int }
+type ComplaintRecord<Complaint: Owned> { complaint: Complaint, index: Size, serial: Int }
 
 // A reader's place and complaints at one moment, to go back to.
-pub type Mark { place: Size, standing: Size, made: Int }
+pub type Mark { place: Size, complaint_count: Size, made: Int }
 
 // The reader couldn't go back to that mark, and is unchanged.
 pub data MarkRefused {}
@@ -195,7 +195,7 @@ pub fn Reader.complain(edit self, take complaint: Complaint) {
 
   index = @stream.find_next(@place)
   if @stream.has_mistake_at(index) or @has_complaint_at_next() { return }
-  @complaints.push(Standing { complaint, index, serial: @made })
+  @complaints.push(ComplaintRecord { complaint, index, serial: @made })
   @made += 1
 }
 
@@ -207,7 +207,7 @@ fn Reader.has_complaint_at_next(self) -> Bool {
 }
 
 pub fn Reader.mark(self) -> Mark {
-  Mark { place: @place, standing: @complaints.size, made: @made }
+  Mark { place: @place, complaint_count: @complaints.size, made: @made }
 }
 
 // Returns to a mark's place, and drops the complaints made since. That mark and earlier ones can be
@@ -215,29 +215,30 @@ pub fn Reader.mark(self) -> Mark {
 // complaint at a token before its place.
 pub fn Reader.go_back(edit self, mark: Mark) fails MarkRefused {
   claim if fails { identical(self, old self) } else { (old self).continues(self) }
-  claim succeeds
-    == ((old self).has_passed(mark)
-      and every dropped in (old @complaints)[mark.standing..] { dropped.index >= mark.place })
+  claim succeeds == (old self).reaches_by_undoing(mark)
 
-  if not @has_passed(mark) or @would_hide_complaint(mark) { fail MarkRefused {} }
+  if not @can_go_back(mark) { fail MarkRefused {} }
   @place = mark.place
-  @complaints.truncate(mark.standing)
+  @complaints.truncate(mark.complaint_count)
 }
 
-// Returns true if undoing is all it takes to get to `mark`. Going forward would pass tokens that
-// nobody took, and a complaint that was undone can't be brought back.
-fn Reader.has_passed(self, mark: Mark) -> Bool {
-  if mark.place > @place or mark.standing > @complaints.size { return false }
-  last = @complaints[..mark.standing].last() else return true
+// The whole rule for accepting a mark. Complaints are in order, so it only has to look at the last
+// one that would be kept and the first that would be dropped.
+fn Reader.can_go_back(self, mark: Mark) -> Bool {
+  // Going forward would pass tokens that nobody took.
+  if mark.place > @place { return false }
 
-  // Only another reader's mark could leave a complaint beyond its next token.
-  last.serial < mark.made and last.index <= @stream.find_next(mark.place)
-}
+  // A complaint that was undone can't be brought back, even if another has replaced it.
+  if mark.complaint_count > @complaints.size { return false }
+  if @complaints[..mark.complaint_count].last() is some(kept) {
+    if kept.serial >= mark.made { return false }
 
-// Returns true if going back would drop a complaint at a token that stays taken. Complaints are in
-// the source's order, so only the first to be dropped has to be looked at.
-fn Reader.would_hide_complaint(self, mark: Mark) -> Bool {
-  @complaints.get(mark.standing) is some(first) and first.index < mark.place
+    // Only another reader's mark could leave a complaint beyond its next token.
+    if kept.index > @stream.find_next(mark.place) { return false }
+  }
+
+  // Dropping a complaint at a token that stays taken would hide a mistake.
+  not (@complaints.get(mark.complaint_count) is some(dropped) and dropped.index < mark.place)
 }
 
 // Lists the whole source's error tokens and unclosed modes, and the complaints that stand, by where
@@ -262,12 +263,12 @@ pub fn Reader.diagnostics<Mode: Owned + Copy, Kind: Owned, Problem: Owned + Copy
     all.push(Diagnostic { span: open.opened_by, cause: :unclosed(open.mode) })
   }
 
-  for done, standing in @complaints {
+  for done, record in @complaints {
     invariant identical(all, @errors() + @unclosed() + @standing()[..done])
 
     all.push(Diagnostic {
-      span: @stream.span_at(standing.index),
-      cause: :complaint(standing.complaint),
+      span: @stream.span_at(record.index),
+      cause: :complaint(record.complaint),
     })
   }
 
@@ -343,6 +344,17 @@ pub spec fn Reader.continues(self, earlier: Reader<Mode, Kind, Problem, Complain
     and every added in @complaints[earlier.complaints.size..] { added.index >= earlier.place }
 }
 
+// Whether undoing is all it takes to get to `mark`. Each complaint that's kept is older than the
+// mark and no further on than its next token, and none that's dropped is from before its place.
+spec fn Reader.reaches_by_undoing(self, mark: Mark) -> Bool {
+  mark.place <= @place
+    and mark.complaint_count <= @complaints.size
+    and every kept in @complaints[..mark.complaint_count] {
+      kept.serial < mark.made and kept.index <= @stream.find_next(mark.place)
+    }
+    and every dropped in @complaints[mark.complaint_count..] { dropped.index >= mark.place }
+}
+
 // An entry for each of the source's error tokens.
 pub spec fn Reader.errors(self) -> [Diagnostic<Mode, Problem, Complaint>] {
   @tokens()
@@ -363,8 +375,8 @@ pub spec fn Reader.unclosed(self) -> [Diagnostic<Mode, Problem, Complaint>] {
 
 // An entry for each complaint that stands.
 pub spec fn Reader.standing(self) -> [Diagnostic<Mode, Problem, Complaint>] {
-  @complaints.map(standing => Diagnostic<Mode, Problem, Complaint> {
-    span: @stream.span_at(standing.index),
-    cause: :complaint(standing.complaint),
+  @complaints.map(record => Diagnostic<Mode, Problem, Complaint> {
+    span: @stream.span_at(record.index),
+    cause: :complaint(record.complaint),
   })
 }
