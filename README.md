@@ -287,7 +287,7 @@ For a reader, those last two rules are proved only of the step that does the joi
 - Whatever the source holds, the line that's cut from it for `show` has none of the control characters listed above. That each becomes one `�`, that the rest are kept, and how `show` puts its three lines together, are only tested.
 
 ### Where the proofs stop
-The proofs don't see your own types or your recognizer. They're made with the types in proved.stet, where modes and kinds are Ints, and with those of the demos. Two stand-ins take your recognizer's place:
+The proofs don't see your own types or your recognizer. They're made with the types in laws/stand_ins.stet, where modes and kinds are Ints, and with those of the demos. Two stand-ins take your recognizer's place:
 - The first may do anything to its cursor, even swap it for one from another scan, and then return or fail. For it, `scan` and both kinds of reader are proved to end and to tile the source. So are a Scanner's outcomes, and that `peek` agrees with `next`.
 - The second may consume any whole characters, make any pushes and pops, and return or fail, differently at each offset. The rules about open modes, `scan`'s outcomes, `scan_joined`, and a reader having a scan's tokens are proved for this one alone.
 

@@ -126,7 +126,7 @@ pub fn Cursor.eat(edit self, text: Str) -> Bool {
 
 // Consumes characters for as long as they pass the test, and returns them.
 //
-// Its claims are in proved.stet. With them here, `stet add` can't prove eat_to's guard.
+// Its claims are in laws/cursor.stet. With them here, `stet add` can't prove eat_to's guard.
 pub fn Cursor.eat_while(edit self, accepts: fn(Char) -> Bool) -> Str {
   var rest = @rest(), end = @offset
   while rest.next_char() is some(char) and accepts(char) {
