@@ -102,5 +102,7 @@ pub fn mistakes_are_never_hidden(reader: IntReader) -> List<Diagnostic<Int, Refu
     }
   }
 
+  claim every entry in reader.unclosed() { result.has(entry) }
+
   reader.diagnostics()
 }
