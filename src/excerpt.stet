@@ -7,10 +7,14 @@ import ./span { Span }
 
 // How many characters are shown before a span's start, and how many from there on. Nothing further
 // away is read, so a long line costs no more than a short one.
-const width = 40
+const chars_per_side = 40
 
 // What's shown of the line on one side of a span's start, and whether it has more than that.
 data Side { text: Str, is_cut: Bool }
+
+// How a character of the source is drawn: as `shown`, in this many terminal columns. Before a span,
+// each of those has a `filler` under it.
+data Glyph { shown: Char, columns: Int, filler: u8 = ' ' }
 
 // The line that a span starts in, and one to go under it that points at the span.
 pub data Excerpt { line: Text, pointer: Text }
@@ -19,29 +23,13 @@ pub fn excerpt(source: Str, span: Span) -> Excerpt {
   require span.start <= span.end, source.is_boundary(span.start), source.is_boundary(span.end)
   claim is_harmless(result.line)
 
-  var head = source[..span.start]
-  tail = source[span.start..]
-
-  // A span can start in the middle of a CR LF, and that CR isn't shown either.
-  if tail.starts_with("\n") { head = head.trim_suffix("\r") }
-  before = end_of_last_line(head)
-  after = start_of_first_line(tail)
-
+  (before, after) = sides_of(source, span.start)
   lead = "{ellipsis(before)}{before.text}"
-  var padding = ""
-  for char in lead.chars {
-    for _ in 0..columns(char) {
-      padding.push(if char == '\t' { '\t' } else { ' ' })
-    }
+  covered = after.text.first_bytes(span.end - span.start)
+  Excerpt {
+    line: shown_text("{lead}{after.text}{ellipsis(after)}"),
+    pointer: padding_under(lead) + carets_under(covered),
   }
-
-  var carets = ""
-  for char in after.text.first_bytes(span.end - span.start).chars {
-    for _ in 0..columns(char) { carets.push('^') }
-  }
-
-  if carets.is_empty() { carets.push('^') }
-  Excerpt { line: shown_text("{lead}{after.text}{ellipsis(after)}"), pointer: padding + carets }
 }
 
 fn shown_text(text: Str) -> Text {
@@ -49,26 +37,50 @@ fn shown_text(text: Str) -> Text {
   for char in text.chars {
     invariant is_harmless(shown)
 
-    shown.push_char(shown_char(char))
+    shown.push_char(glyph_of(char).shown)
   }
 
   shown
 }
 
+fn padding_under(text: Str) -> Text {
+  var padding = ""
+  for char in text.chars {
+    glyph = glyph_of(char)
+    for _ in 0..glyph.columns { padding.push(glyph.filler) }
+  }
+
+  padding
+}
+
+// There's always at least one, so that even an empty span is pointed at.
+fn carets_under(text: Str) -> Text {
+  var columns = 0
+  for char in text.chars { columns += glyph_of(char).columns }
+  "^".repeat(max(columns, 1))
+}
+
 // Replaces what a terminal would obey. Char.is_unsafe_to_print would replace more than these.
-fn shown_char(char: Char) -> Char {
+// Only the terminal knows how wide a tab is, so another tab goes under it.
+inline fn glyph_of(char: Char) -> Glyph {
   match char {
-    '\t' => char
-    '\u{0}'..='\u{1f}' | '\u{7f}'..='\u{9f}' => '\u{fffd}'
-    '\u{202a}'..='\u{202e}' | '\u{2066}'..='\u{2069}' => '\u{fffd}'
-    else => char
+    '\t' => Glyph { shown: char, columns: 1, filler: '\t' }
+    '\u{0}'..='\u{1f}' | '\u{7f}'..='\u{9f}' | '\u{202a}'..='\u{202e}'
+      | '\u{2066}'..='\u{2069}' => Glyph { shown: '\u{fffd}', columns: 1 }
+    else => Glyph { shown: char, columns: unicode.char_width(char) }
   }
 }
 
-// How many terminal columns a character of the source takes once it's shown. A tab counts as one,
-// since the padding repeats it.
-fn columns(char: Char) -> Int {
-  if char == '\t' { 1 } else { unicode.char_width(shown_char(char)) }
+// Cuts the line that `offset` is in, and returns what's shown before it and from there on.
+fn sides_of(source: Str, offset: Size) -> (Side, Side) {
+  require source.is_boundary(offset)
+
+  var head = source[..offset]
+  tail = source[offset..]
+
+  // A span can start in the middle of a CR LF, and that CR isn't shown either.
+  if tail.starts_with("\n") { head = head.trim_suffix("\r") }
+  (end_of_last_line(head), start_of_first_line(tail))
 }
 
 fn ellipsis(side: Side) -> Str {
@@ -77,7 +89,7 @@ fn ellipsis(side: Side) -> Str {
 
 fn end_of_last_line(text: Str) -> Side {
   var rest = text
-  for _ in 0..width {
+  for _ in 0..chars_per_side {
     if ends_at_line_start(rest) { break }
     _ = rest.next_back()
   }
@@ -87,7 +99,7 @@ fn end_of_last_line(text: Str) -> Side {
 
 fn start_of_first_line(text: Str) -> Side {
   var rest = text
-  for _ in 0..width {
+  for _ in 0..chars_per_side {
     if starts_at_line_end(rest) { break }
     _ = rest.next_char()
   }
