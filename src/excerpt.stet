@@ -35,6 +35,7 @@ pub fn excerpt(source: Str, span: Span) -> Excerpt {
 fn shown_text(text: Str) -> Text {
   var shown = ""
   for char in text.chars {
+    // No glyph is harmful, so the text stays harmless as it grows.
     invariant is_harmless(shown)
 
     shown.push_char(glyph_of(char).shown)

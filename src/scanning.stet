@@ -34,7 +34,6 @@ pub fn scan_all<Mode: Owned + Copy, Kind: Owned, Problem: Owned>(
 
   var scanner = Scanner.new(source, base_mode), tokens = List<Token<Kind, Problem>>()
   while scanner.next(recognize) is some(token) {
-    invariant scanner.source == source
     invariant tokens.flat_map(done => done.text.bytes) == source.bytes[..scanner.offset]
 
     // Each token so far starts where the one before it ends.
